@@ -1,0 +1,21 @@
+# Notes
+
+## Open questions about the spec
+- **May two items of a plan share rack units?** The spec keeps overlapping spans from being worked
+  at once, which suggests that they may, as half-width or rear-mounted gear does. So they're
+  accepted. An item is *below* another if it starts at a lower unit, even if the two overlap.
+- **What if a heavier item is planned late, under a lighter one?** It's refused while the lighter
+  one is in progress. It's accepted if the lighter one is already mounted.
+- **What if a handheld goes silent after it accepts?** The technician may still be holding the gear,
+  so the job stays theirs, with no time limit.
+- **How long is "in time"?** 30 seconds, unless the operator sets another time.
+
+## Rules that must always hold
+A job is *in progress* from the moment it's offered until it's mounted or back in line.
+
+1. I'm never handed a job while a heavier item below it in that rack is still unmounted.
+2. Nobody has a job in progress whose span overlaps or touches mine in the same rack.
+3. A job that I hold is nobody else's, and no other technician can accept, finish or return it.
+4. A job that's given back, or not accepted in time, is available again in its original place in line.
+5. I don't wait while there's a job that I could safely do, unless someone has waited longer.
+6. What the server has confirmed is still so after a crash or a power failure.
