@@ -1,0 +1,3 @@
+# Mounting job queue
+
+A TCP server that hands rack-mounting jobs to technicians' handhelds.

@@ -1,0 +1,16 @@
+// The gear on a crew's list, and how two items in one rack relate. The ranges are far beyond any
+// real rack.
+
+pub type Name = Text where is_name(it)
+pub type Unit = Int where 1 <= it <= 1_000  // Unit 1 is at the bottom of the rack.
+pub type Grams = Int where 0 <= it <= 10_000_000
+
+// Both ends are included.
+pub data Span { bottom: Unit, top: Unit } where bottom <= top
+
+pub data Item { name: Name, span: Span, weight: Grams }
+
+// A name is one word of the protocol, so it can't hold a space or a control character.
+fn is_name(text: Str) -> Bool {
+  1 <= text.size <= 64 and text.bytes.all(byte => byte is '!'..='~')
+}

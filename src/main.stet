@@ -1,0 +1,31 @@
+import cli
+import net
+import system
+import tasks
+import server/listener
+import server/saved_state
+import ./state { database }
+import ./talk
+
+// Hands rack-mounting jobs to technicians' handhelds.
+data Options is cli.Cli {
+  listen: net.Address,  // where handhelds connect
+}
+
+fn serve(options: Options) {
+  has_listened = listener.serve(
+    options.listen.host,
+    options.listen.port,
+    talk.options,
+    port => Console.line("listening on {options.listen.line_with_port(port)}"),
+    connection => talk.handle_connection(edit connection),
+    talk.send_goodbye,
+  )
+  if not has_listened { tasks.quit(1) }
+}
+
+fn main() {
+  system.private_file_modes()  // so that this machine's other users can't read what it saves
+  options = cli.read<Options>("mounting-queue")
+  with saved_state.Store = database.open() { database.upkeep().run(() => serve(options)) }
+}

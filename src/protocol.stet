@@ -1,0 +1,41 @@
+// The text of requests and replies. README.md describes the protocol.
+import ./gear { Grams, Item, Name, Span, Unit }
+import ./refusal { Refusal }
+
+// There's room for a PLAN that fills a rack, with the longest names and numbers.
+pub const max_line_size = 20_000
+
+pub type Request = plan(rack: Name, items: List<Item>)
+
+pub fn parse(line: [u8]) -> Request {
+  text = line.utf8() else fail Refusal.unknown_command
+  words = text.words().list()
+  match words {
+    ["PLAN", rack, _, ..] => :plan(parse_name(rack), parse_items(words[2..]))
+    ["PLAN", ..] => fail Refusal.bad_arguments
+    else => fail Refusal.unknown_command
+  }
+}
+
+fn parse_name(word: Str) -> Name { Name.of(word) else fail Refusal.bad_arguments }
+
+fn parse_items(words: [Str]) -> List<Item> {
+  words.chunks(3).map(fields => parse_item(fields) else fail Refusal.bad_arguments)
+}
+
+fn parse_item(fields: [Str]) -> Item? {
+  [name, span, weight] = fields else return none
+  Item {
+    name: try Name.of(name),
+    span: try parse_span(span),
+    weight: try Grams.of(try weight.parse_digits(10)),
+  }
+}
+
+// Reads a span such as "3-4". One unit is written "3-3".
+fn parse_span(word: Str) -> Span? {
+  (first, last) = word.cut('-')
+  bottom = try Unit.of(try first.parse_digits(10))
+  top = try Unit.of(try (try last).parse_digits(10))
+  if bottom <= top { Span { bottom, top } } else { none }
+}

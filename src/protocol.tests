@@ -1,0 +1,26 @@
+expect parse("PLAN r1 ups 1-2 30000  fan 1000-1000 0") == :plan("r1", [
+  Item { name: "ups", span: Span { bottom: 1, top: 2 }, weight: 30_000 },
+  Item { name: "fan", span: Span { bottom: 1_000, top: 1_000 }, weight: 0 },
+])
+
+test "a span or a weight that's malformed or out of range is refused" {
+  span = each("0-1", "2-1", "1-1001", "1", "1-", "-1", "1-2-3", "+1-2", "1-99999999999999999999")
+  expect parse("PLAN r1 ups {span} 5") fails :bad_arguments
+
+  weight = each("-1", "1.5", "10000001", "heavy")
+  expect parse("PLAN r1 ups 1-2 {weight}") fails :bad_arguments
+}
+
+test "a plan needs whole items, with names that are safe to show" {
+  rest = each("", "r1", "r1 a 1-2", "r1 a 1-2 5 b", "r1 é 1-2 5", "{"r".repeat(65)} a 1-2 5")
+  expect parse("PLAN {rest}") fails :bad_arguments
+}
+
+test "any other line is unknown" {
+  expect parse(each("", "plan r1 a 1-2 5", "GET / HTTP/1.1")) fails :unknown_command
+  expect parse([0xff]) fails :unknown_command
+}
+
+test "no line makes the parser panic" (line: List<u8>) {
+  _ = parse(concat([each("", "PLAN r1 a "), line])) catch _ { return }
+}

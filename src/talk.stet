@@ -1,0 +1,50 @@
+// Handles one connection. A change gets its reply only once it's on disk.
+import error
+import net
+import server/listener
+import ./dispatch
+import ./protocol { Request }
+import ./refusal { Refusal }
+
+pub const options: listener.Options = listener.Options {
+  request_read_timeout: 30s,
+  shutdown_timeout: 4s,
+  files_per_connection: 0,
+  memory_per_connection: 64 << 10,
+}
+
+pub fn handle_connection(edit connection: listener.Connection) {
+  loop {
+    connection.mark_idle()  // A shutdown doesn't wait for a connection that is between requests.
+    line = connection.read_line(protocol.max_line_size)
+    reply = respond(protocol.parse(line)) catch e {
+      match e {
+        // The client may be speaking another protocol, so its later lines mustn't run as commands.
+        Refusal(:unknown_command) => return connection.send("ERR unknown_command\n")
+        Refusal(reason) => "ERR {reason.name}"
+        error.Error(failure) => {
+          Log.line("can't save a change: {failure}")
+          if failure.had_no_effect() { "ERR not_saved" } else { "ERR maybe_saved" }
+        }
+      }
+    }
+
+    connection.send("{reply}\n")
+  }
+}
+
+fn respond(request: Request) -> Text {
+  match request {
+    :plan(rack, items) => dispatch.change(state => state.plan(rack, items))
+  }
+
+  "OK"
+}
+
+pub fn send_goodbye(socket: net.Conn, reason: listener.EndReason) {
+  match reason {
+    :full => _ = Net.write(socket, "ERR server_full\n")
+    :too_long => _ = Net.write(socket, "ERR line_too_long\n")
+    :draining | :idle | :stopped(_) | :closed | :aborted => {}
+  }
+}
