@@ -4,21 +4,23 @@ import system
 import tasks
 import server/listener
 import server/saved_state
+import ./crew { Crew }
 import ./state { database }
 import ./talk
 
 // Hands rack-mounting jobs to technicians' handhelds.
 data Options is cli.Cli {
   listen: net.Address,  // where handhelds connect
+  lead: List<Text>,     // a name in TOKENS that may plan racks
 }
 
-fn serve(options: Options) {
+fn serve(options: Options, roster: Crew) {
   has_listened = listener.serve(
     options.listen.host,
     options.listen.port,
     talk.options,
     port => Console.line("listening on {options.listen.line_with_port(port)}"),
-    connection => talk.handle_connection(edit connection),
+    connection => talk.handle_connection(edit connection, roster),
     talk.send_goodbye,
   )
   if not has_listened { tasks.quit(1) }
@@ -27,5 +29,6 @@ fn serve(options: Options) {
 fn main() {
   system.private_file_modes()  // so that this machine's other users can't read what it saves
   options = cli.read<Options>("mounting-queue")
-  with saved_state.Store = database.open() { database.upkeep().run(() => serve(options)) }
+  roster = crew.from_env(options.lead)
+  with saved_state.Store = database.open() { database.upkeep().run(() => serve(options, roster)) }
 }

@@ -1,28 +1,45 @@
-// These tests run the real main on a simulated network, disk and clock.
+// Scenes for each command. They run the real main on a simulated network, disk and clock.
 import server/scenarios { power_loss, set_disk_fault, start, write_bytes }
+import ./handheld { connect, crew_settings, reconnect, send, token_of }
 
 with scenarios
 
 fn with_server(scenario: fn()) {
-  scenarios.run(main, settings: ["--listen", "127.0.0.1:8090"], scenario)
+  scenarios.run(main, settings: crew_settings(), () => {
+    connect(["lee", "ann", "bob", "cy"])
+    scenario()
+  })
 }
 
-// Sends a request on the named connection, which stays open. Returns the reply, which is empty if
-// none comes within a second.
-fn send(connection: Str, request: Str) -> Text {
-  write_bytes(connection, "{request}\n", 1s).bytes().utf8_lossy().trim_end()
+// ## Signing in
+
+test "a connection has to begin with a valid token, or nothing that it sends is run" {
+  with_server(() => {
+    first = each("HELLO", "HELLO ", "HELLO lee", "HELLO {token_of("eve")}", "PLAN r1 ups 1-2 5")
+    reply = write_bytes("eve", "{first}\nHELLO {token_of("lee")}\nPLAN r1 ups 1-2 5\n", 1s)
+    expect reply.bytes() == "ERR not_signed_in\n"
+    expect reply.is_closed()
+    expect send("lee", "PLAN r1 ups 1-2 5") == "OK"
+  })
 }
+
+test "only a lead can plan" {
+  with_server(() => { expect send("ann", "PLAN r1 ups 1-2 5") == "ERR leads_only" })
+}
+
+// ## Planning
 
 test "a plan is saved whole or not at all, and survives a power failure" {
   with_server(() => {
-    expect send("before", "PLAN r1 ups 1-2 30000") == "OK"
-    expect send("before", "PLAN r1 fan 9-9 500 ups 4-5 30000") == "ERR duplicate_item"
+    expect send("lee", "PLAN r1 ups 1-2 30000") == "OK"
+    expect send("lee", "PLAN r1 fan 9-9 500 ups 4-5 30000") == "ERR duplicate_item"
 
     power_loss()
     start([])
-    expect send("after", "PLAN r1 ups 1-2 30000") == "ERR duplicate_item"
-    expect send("after", "PLAN r1 fan 9-9 500") == "OK"
-    expect send("after", "PLAN r2 ups 1-2 30000") == "OK"
+    reconnect(["lee"])
+    expect send("lee", "PLAN r1 ups 1-2 30000") == "ERR duplicate_item"
+    expect send("lee", "PLAN r1 fan 9-9 500") == "OK"
+    expect send("lee", "PLAN r2 ups 1-2 30000") == "OK"
   })
 }
 
@@ -50,6 +67,7 @@ test "a line that's too long or isn't a command closes the connection" {
     reply = write_bytes("lee", "{line}\nPLAN r1 ups 1-2 30000\n", 1s)
     expect reply.bytes() == "ERR {error}\n"
     expect reply.is_closed()
-    expect send("other", "PLAN r1 ups 1-2 30000") == "OK"
+    reconnect(["lee"])
+    expect send("lee", "PLAN r1 ups 1-2 30000") == "OK"
   })
 }

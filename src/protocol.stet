@@ -7,6 +7,18 @@ pub const max_line_size = 20_000
 
 pub type Request = plan(rack: Name, items: List<Item>)
 
+pub fn Request.needs_lead(self) -> Bool {
+  match self {
+    :plan(_, _) => true
+  }
+}
+
+// Returns the token from a connection's first line.
+pub fn parse_hello(line: [u8]) -> Text {
+  text = line.utf8() else fail Refusal.not_signed_in
+  text.strip_prefix("HELLO ") else fail Refusal.not_signed_in
+}
+
 pub fn parse(line: [u8]) -> Request {
   text = line.utf8() else fail Refusal.unknown_command
   words = text.words().list()

@@ -1,2 +1,9 @@
 // Why a request was refused. The client gets "ERR" and the case's name, and nothing has changed.
-pub type Refusal = unknown_command | bad_arguments | duplicate_item | too_many_items
+pub type Refusal =
+  | unknown_command  // The line isn't a command.
+  | bad_arguments    // An argument is missing, malformed or out of range.
+  | not_signed_in    // The first line wasn't HELLO with a valid token.
+  | try_later        // This address has sent too many wrong tokens.
+  | leads_only       // Only a lead may do that.
+  | duplicate_item   // The rack already has an item with that name.
+  | too_many_items   // The rack would have more than `rack.max_jobs` items.

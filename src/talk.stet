@@ -2,9 +2,13 @@
 import error
 import net
 import server/listener
+import ./crew { Crew, Member }
 import ./dispatch
 import ./protocol { Request }
 import ./refusal { Refusal }
+
+// A handheld is silent for as long as a job takes, so once it has signed in it gets a whole shift.
+const member_idle_timeout = 12h
 
 pub const options: listener.Options = listener.Options {
   request_read_timeout: 30s,
@@ -13,11 +17,17 @@ pub const options: listener.Options = listener.Options {
   memory_per_connection: 64 << 10,
 }
 
-pub fn handle_connection(edit connection: listener.Connection) {
+pub fn handle_connection(edit connection: listener.Connection, crew: Crew) {
+  hello = read_request(edit connection)
+  member = crew.sign_in(connection.socket, protocol.parse_hello(hello)) catch reason {
+    return connection.send("ERR {reason.name}\n")
+  }
+
+  connection.send("OK {member.name}\n")
+  connection.idle_timeout = member_idle_timeout
   loop {
-    connection.mark_idle()  // A shutdown doesn't wait for a connection that is between requests.
-    line = connection.read_line(protocol.max_line_size)
-    reply = respond(protocol.parse(line)) catch e {
+    line = read_request(edit connection)
+    reply = respond(member, protocol.parse(line)) catch e {
       match e {
         // The client may be speaking another protocol, so its later lines mustn't run as commands.
         Refusal(:unknown_command) => return connection.send("ERR unknown_command\n")
@@ -33,7 +43,14 @@ pub fn handle_connection(edit connection: listener.Connection) {
   }
 }
 
-fn respond(request: Request) -> Text {
+fn read_request(edit connection: listener.Connection) -> List<u8> {
+  connection.mark_idle()  // A shutdown doesn't wait for a connection that is between requests.
+  connection.read_line(protocol.max_line_size)
+}
+
+fn respond(member: Member, request: Request) -> Text {
+  if request.needs_lead() and not member.is_lead { fail Refusal.leads_only }
+
   match request {
     :plan(rack, items) => dispatch.change(state => state.plan(rack, items))
   }
