@@ -14,3 +14,13 @@ pub data Item { name: Name, span: Span, weight: Grams }
 fn is_name(text: Str) -> Bool {
   1 <= text.size <= 64 and text.bytes.all(byte => byte is '!'..='~')
 }
+
+// Whether the spans overlap or are adjacent.
+pub fn Span.touches(self, other: Span) -> Bool {
+  @bottom <= other.top + 1 and other.bottom <= @top + 1
+}
+
+// Whether this item has to be in place before `other` can go in.
+pub fn Item.must_precede(self, other: Item) -> Bool {
+  @weight > other.weight and @span.bottom < other.span.bottom
+}

@@ -71,3 +71,58 @@ test "a line that's too long or isn't a command closes the connection" {
     expect send("lee", "PLAN r1 ups 1-2 30000") == "OK"
   })
 }
+
+test "a heavier item can't be planned under one that's in progress" {
+  with_server(() => {
+    expect send("lee", "PLAN r1 switch 9-9 4000") == "OK"
+    expect send("ann", "NEXT") == "OFFER r1 switch 9-9 4000"
+    expect send("lee", "PLAN r1 ups 1-2 4001") == "ERR too_late"
+    expect send("lee", "PLAN r1 ups 1-2 4000 disks 20-23 50000") == "OK"
+  })
+}
+
+// ## Offers
+
+test "jobs go out in the order that they were planned, across racks" {
+  with_server(() => {
+    for plan in ["z a 9-9 5", "y b 9-9 5", "z c 1-1 5"] {
+      expect send("lee", "PLAN {plan}") == "OK"
+    }
+
+    expect send("ann", "NEXT") == "OFFER z a 9-9 5"
+    expect send("bob", "NEXT") == "OFFER y b 9-9 5"
+    expect send("cy", "NEXT") == "OFFER z c 1-1 5"
+    expect send("ann", "RACK z") == "OK 2\na 9-9 5 offered ann\nc 1-1 5 offered cy"
+    expect send("ann", "RACK x") == "ERR no_such_rack"
+  })
+}
+
+test "a job is passed over while a heavier item below it is unmounted" {
+  with_server(() => {
+    expect send("lee", "PLAN r1 switch 9-9 4000 ups 1-2 30000 disks 20-23 50000") == "OK"
+    expect send("ann", "NEXT") == "OFFER r1 ups 1-2 30000"
+    expect send("bob", "NEXT") == "OFFER r1 disks 20-23 50000"
+    expect send("cy", "NEXT") == "NONE"
+  })
+}
+
+test "a job is passed over while its span overlaps or touches one in progress" {
+  with_server(() => {
+    near = each("3-4", "4-5", "5-6", "6-6", "7-8", "3-9")
+    expect send("lee", "PLAN r1 a 5-6 5 near {near} 5 b 8-8 5 c 3-3 5") == "OK"
+    expect send("ann", "NEXT") == "OFFER r1 a 5-6 5"
+    expect send("bob", "NEXT") == "OFFER r1 b 8-8 5"
+    expect send("cy", "NEXT") == "OFFER r1 c 3-3 5"
+    expect send("lee", "NEXT") == "NONE"
+  })
+}
+
+test "a technician who asks again gets the job that they hold, and no second one" {
+  with_server(() => {
+    expect send("lee", "PLAN r1 a 1-1 5 b 9-9 5") == "OK"
+    expect send("ann", "NEXT") == "OFFER r1 a 1-1 5"
+    reconnect(["ann"])
+    expect send("ann", "NEXT") == "OFFER r1 a 1-1 5"
+    expect send("ann", "RACK r1") == "OK 2\na 1-1 5 offered ann\nb 9-9 5 waiting"
+  })
+}

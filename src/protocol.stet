@@ -1,17 +1,22 @@
 // The text of requests and replies. README.md describes the protocol.
 import ./gear { Grams, Item, Name, Span, Unit }
+import ./job { Job }
 import ./refusal { Refusal }
+import ./state { Assignment }
 
 // There's room for a PLAN that fills a rack, with the longest names and numbers.
 pub const max_line_size = 20_000
 
-pub type Request = plan(rack: Name, items: List<Item>)
+pub type Request = plan(rack: Name, items: List<Item>) | list(rack: Name) | next
 
 pub fn Request.needs_lead(self) -> Bool {
   match self {
     :plan(_, _) => true
+    :list(_) | :next => false
   }
 }
+
+// ## Requests
 
 // Returns the token from a connection's first line.
 pub fn parse_hello(line: [u8]) -> Text {
@@ -24,7 +29,9 @@ pub fn parse(line: [u8]) -> Request {
   words = text.words().list()
   match words {
     ["PLAN", rack, _, ..] => :plan(parse_name(rack), parse_items(words[2..]))
-    ["PLAN", ..] => fail Refusal.bad_arguments
+    ["RACK", rack] => :list(parse_name(rack))
+    ["NEXT"] => :next
+    ["PLAN" | "RACK" | "NEXT", ..] => fail Refusal.bad_arguments
     else => fail Refusal.unknown_command
   }
 }
@@ -50,4 +57,29 @@ fn parse_span(word: Str) -> Span? {
   bottom = try Unit.of(try first.parse_digits(10))
   top = try Unit.of(try (try last).parse_digits(10))
   if bottom <= top { Span { bottom, top } } else { none }
+}
+
+// ## Replies
+
+pub fn format_assignment(assignment: Assignment?) -> Text {
+  Assignment { rack, job } = assignment else return "NONE"
+  "OFFER {rack} {format_item(job.item)}"
+}
+
+pub fn format_listing(jobs: [Job]) -> Text {
+  var text = "OK {jobs.size}"
+  for job in jobs {
+    status: Text = match job.status {
+      :waiting => "waiting"
+      :offered(technician) => "offered {technician}"
+    }
+
+    text.add("\n{format_item(job.item)} {status}")
+  }
+
+  text
+}
+
+fn format_item(item: Item) -> Text {
+  "{item.name} {item.span.bottom}-{item.span.top} {item.weight}"
 }

@@ -1,14 +1,13 @@
 // One rack's jobs, and the rules for changing them. Other modules can't write a Rack's fields.
 import server/store
-import ./gear { Item }
+import ./gear { Item, Name }
+import ./job { Job }
 import ./refusal { Refusal }
 
 // A rack is saved whole at each change, so its size is limited.
 pub const max_jobs = 200
 
-// `place` is the job's place in the line that all racks share. The lowest goes first.
-pub data Job { item: Item, place: Int }
-
+// The jobs are in the order of their places in line.
 pub type Rack { pub readonly jobs: List<Job> = [] }
 
 pub Rack is store.Row
@@ -18,5 +17,20 @@ pub fn Rack.new() -> Rack { Rack {} }
 pub fn Rack.plan(edit self, item: Item, place: Int) {
   if @jobs.any(job => job.item.name == item.name) { fail Refusal.duplicate_item }
   if @jobs.size >= max_jobs { fail Refusal.too_many_items }
+  if @jobs.any(job => job.is_in_progress() and item.must_precede(job.item)) {
+    fail Refusal.too_late
+  }
+
   @jobs.push(Job { item, place })
+}
+
+// Returns the position of the first job that can be handed out.
+pub fn Rack.first_available(self) -> Size? {
+  @jobs.find_where(job => job.status is :waiting and not @jobs.any(other => other.blocks(job)))
+}
+
+pub fn Rack.offer_next(edit self, technician: Name) -> Job? {
+  at = try @first_available()
+  @jobs[at].status = :offered(technician)
+  @jobs[at]
 }

@@ -7,3 +7,5 @@ pub type Refusal =
   | leads_only       // Only a lead may do that.
   | duplicate_item   // The rack already has an item with that name.
   | too_many_items   // The rack would have more than `rack.max_jobs` items.
+  | too_late         // A lighter item above the new one is already in progress.
+  | no_such_rack     // Nothing has been planned for that rack.

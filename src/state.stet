@@ -3,9 +3,31 @@
 import server/saved_state
 import server/store
 import ./gear { Item, Name }
+import ./job { Job }
 import ./rack { Rack }
+import ./refusal { Refusal }
 
-pub type State { racks: store.Table<Name, Rack> = store.Table(), next_place: Int = 0 }
+pub data Assignment { rack: Name, job: Job }
+
+data RackIndexes {
+  available: store.Index<Int>,  // The place in line of the rack's first available job.
+  holder: store.Index<Name>,    // Each technician who holds one of its jobs.
+}
+
+RackIndexes is store.Indexes<Name, Rack> {
+  fn add_keys(edit self, _name: Name, rack: Rack) {
+    if rack.first_available() is some(at) { @available.add(rack.jobs[at].place) }
+    for job in rack.jobs {
+      // The store refuses any change that would give a technician jobs in two racks.
+      if job.holder() is some(technician) { @holder.add_unique(technician) }
+    }
+  }
+}
+
+pub type State {
+  racks: store.Table<Name, Rack, store.InMemory, RackIndexes> = store.Table(),
+  next_place: Int = 0,
+}
 
 pub State is store.Tables
 
@@ -16,6 +38,15 @@ pub State is saved_state.Stored {
 
 pub const database = saved_state.Database<State>.new()
 
+pub fn State.rack(self, name: Name) -> Rack { @racks.get(name) else fail Refusal.no_such_rack }
+
+pub fn State.held_by(self, technician: Name) -> Assignment? {
+  (name, rack) = try @racks.find(it => it.holder, technician)
+  job = rack.jobs.first_where(job => job.holder() == technician)
+    else panic("the index lists this technician")
+  Assignment { rack: name, job }
+}
+
 // Adds the items to a rack, which may be new, and puts them at the end of the line in this order.
 pub fn State.plan(edit self, rack_name: Name, items: [Item]) {
   var rack = @racks.get(rack_name) else Rack.new()
@@ -25,4 +56,16 @@ pub fn State.plan(edit self, rack_name: Name, items: [Item]) {
   }
 
   @racks.put(rack_name, rack)
+}
+
+// Offers the first available job in line. A technician who already holds a job gets that one again,
+// so a handheld that has lost a reply can simply ask once more.
+pub fn State.assign(edit self, technician: Name) -> Assignment? {
+  if @held_by(technician) is some(held) { return held }
+
+  [name] = @racks.all_by(it => it.available).limit(1).keys() else return none
+  var rack = @racks.get(name) else panic("the index lists this rack")
+  job = rack.offer_next(technician) else panic("the index says that a job is available")
+  @racks.put(name, rack)
+  Assignment { rack: name, job }
 }

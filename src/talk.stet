@@ -6,6 +6,7 @@ import ./crew { Crew, Member }
 import ./dispatch
 import ./protocol { Request }
 import ./refusal { Refusal }
+import ./state { database }
 
 // A handheld is silent for as long as a job takes, so once it has signed in it gets a whole shift.
 const member_idle_timeout = 12h
@@ -53,6 +54,8 @@ fn respond(member: Member, request: Request) -> Text {
 
   match request {
     :plan(rack, items) => dispatch.change(state => state.plan(rack, items))
+    :list(rack) => return protocol.format_listing(database.state().rack(rack).jobs)
+    :next => return protocol.format_assignment(dispatch.change(state => state.assign(member.name)))
   }
 
   "OK"
