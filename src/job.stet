@@ -1,7 +1,15 @@
 // A job is one item on its way from the plan into the rack.
 import ./gear { Item, Name }
+import ./refusal { Refusal }
 
-pub type Status = waiting | offered(technician: Name)
+pub type Status =
+  | waiting
+  | offered(technician: Name)
+  | accepted(technician: Name)
+  | mounted(technician: Name)
+
+// What a technician can say about a job.
+pub type Report = accept | mount | give_back
 
 // `place` is the job's place in the line that all racks share. The lowest goes first.
 pub data Job { item: Item, place: Int, status: Status = :waiting }
@@ -9,14 +17,26 @@ pub data Job { item: Item, place: Int, status: Status = :waiting }
 // Returns the technician who has the job in progress.
 pub fn Job.holder(self) -> Name? {
   match @status {
-    :offered(technician) => technician
-    :waiting => none
+    :offered(technician) | :accepted(technician) => technician
+    :waiting | :mounted(_) => none
   }
 }
 
-pub fn Job.is_in_progress(self) -> Bool { @status is :offered(_) }
+pub fn Job.is_in_progress(self) -> Bool { @status is :offered(_) | :accepted(_) }
 
 // Whether this job keeps another in its rack from being handed out for now.
 pub fn Job.blocks(self, other: Job) -> Bool {
-  @item.must_precede(other.item) or (@is_in_progress() and @item.span.touches(other.item.span))
+  (@status is not :mounted(_) and @item.must_precede(other.item))
+    or (@is_in_progress() and @item.span.touches(other.item.span))
+}
+
+// Accepting or mounting a job can be repeated, in case the first reply was lost.
+pub fn Job.status_after(self, technician: Name, report: Report) -> Status {
+  if report is :mount and @status == :mounted(technician) { return @status }
+  if @holder() != technician { fail Refusal.not_yours }
+  match report {
+    :accept => :accepted(technician)
+    :mount => if @status is :accepted(_) { :mounted(technician) } else { fail Refusal.not_accepted }
+    :give_back => :waiting
+  }
 }

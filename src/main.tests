@@ -126,3 +126,81 @@ test "a technician who asks again gets the job that they hold, and no second one
     expect send("ann", "RACK r1") == "OK 2\na 1-1 5 offered ann\nb 9-9 5 waiting"
   })
 }
+
+// ## Accepting, mounting and giving back
+
+test "mounting a job frees the lighter one above it, and the one beside it" {
+  with_server(() => {
+    expect send("lee", "PLAN r1 ups 1-2 30000 switch 9-9 4000 disks 3-6 50000") == "OK"
+    expect send("ann", "NEXT") == "OFFER r1 ups 1-2 30000"
+    expect send("ann", "ACCEPT r1 ups") == "OK"
+    expect send("bob", "NEXT") == "NONE"
+    expect send("ann", "MOUNTED r1 ups") == "OK"
+
+    expect send("bob", "NEXT") == "OFFER r1 disks 3-6 50000"
+    expect send("ann", "NEXT") == "NONE"
+    for request in ["ACCEPT", "MOUNTED"] { expect send("bob", "{request} r1 disks") == "OK" }
+    expect send("ann", "NEXT") == "OFFER r1 switch 9-9 4000"
+    expect send("lee", "RACK r1")
+      == "OK 3\nups 1-2 30000 mounted ann\nswitch 9-9 4000 offered ann\ndisks 3-6 50000 mounted bob"
+  })
+}
+
+test "a job that's given back keeps its place in line" {
+  with_server(() => {
+    for rack in ["r1", "r2", "r3"] { expect send("lee", "PLAN {rack} a 1-1 5") == "OK" }
+    expect send("ann", "NEXT") == "OFFER r1 a 1-1 5"
+    expect send("bob", "NEXT") == "OFFER r2 a 1-1 5"
+    expect send("bob", "ACCEPT r2 a") == "OK"
+    expect send("bob", "RETURN r2 a") == "OK"
+    expect send("ann", "RETURN r1 a") == "OK"
+
+    expect send("cy", "NEXT") == "OFFER r1 a 1-1 5"
+    expect send("ann", "NEXT") == "OFFER r2 a 1-1 5"
+    expect send("bob", "NEXT") == "OFFER r3 a 1-1 5"
+  })
+}
+
+test "only its holder can report on a job" {
+  with_server(() => {
+    request = each("ACCEPT", "MOUNTED", "RETURN")
+    expect send("lee", "PLAN r1 a 1-1 5") == "OK"
+    expect send("bob", "{request} r1 a") == "ERR not_yours"
+    expect send("ann", "NEXT") == "OFFER r1 a 1-1 5"
+    for step in ["ACCEPT", "MOUNTED"] {
+      expect send("bob", "{request} r1 a") == "ERR not_yours"
+      expect send("ann", "{step} r1 a") == "OK"
+    }
+
+    expect send("bob", "{request} r1 a") == "ERR not_yours"
+    expect send("ann", "{request} r1 b") == "ERR no_such_item"
+    expect send("ann", "{request} r2 a") == "ERR no_such_rack"
+  })
+}
+
+test "a job is accepted and then mounted, and either report can be repeated" {
+  with_server(() => {
+    expect send("lee", "PLAN r1 a 1-1 5") == "OK"
+    expect send("ann", "NEXT") == "OFFER r1 a 1-1 5"
+    expect send("ann", "MOUNTED r1 a") == "ERR not_accepted"
+    for request in ["ACCEPT", "ACCEPT", "MOUNTED", "MOUNTED"] {
+      expect send("ann", "{request} r1 a") == "OK"
+    }
+
+    expect send("ann", "RETURN r1 a") == "ERR not_yours"
+  })
+}
+
+test "an accepted job is still held after a power failure" {
+  with_server(() => {
+    expect send("lee", "PLAN r1 a 1-1 5 b 2-2 5") == "OK"
+    expect send("ann", "NEXT") == "OFFER r1 a 1-1 5"
+    expect send("ann", "ACCEPT r1 a") == "OK"
+
+    power_loss()
+    start([])
+    reconnect(["ann", "bob"])
+    expect send("bob", "NEXT") == "NONE"
+    expect send("ann", "NEXT") == "HELD r1 a 1-1 5"
+  })
+}

@@ -1,18 +1,22 @@
 // The text of requests and replies. README.md describes the protocol.
 import ./gear { Grams, Item, Name, Span, Unit }
-import ./job { Job }
+import ./job { Job, Report }
 import ./refusal { Refusal }
 import ./state { Assignment }
 
 // There's room for a PLAN that fills a rack, with the longest names and numbers.
 pub const max_line_size = 20_000
 
-pub type Request = plan(rack: Name, items: List<Item>) | list(rack: Name) | next
+pub type Request =
+  | plan(rack: Name, items: List<Item>)
+  | list(rack: Name)
+  | next
+  | report(rack: Name, item: Name, report: Report)
 
 pub fn Request.needs_lead(self) -> Bool {
   match self {
     :plan(_, _) => true
-    :list(_) | :next => false
+    :list(_) | :next | :report(_, _, _) => false
   }
 }
 
@@ -31,7 +35,10 @@ pub fn parse(line: [u8]) -> Request {
     ["PLAN", rack, _, ..] => :plan(parse_name(rack), parse_items(words[2..]))
     ["RACK", rack] => :list(parse_name(rack))
     ["NEXT"] => :next
-    ["PLAN" | "RACK" | "NEXT", ..] => fail Refusal.bad_arguments
+    ["ACCEPT", rack, item] => :report(parse_name(rack), parse_name(item), :accept)
+    ["MOUNTED", rack, item] => :report(parse_name(rack), parse_name(item), :mount)
+    ["RETURN", rack, item] => :report(parse_name(rack), parse_name(item), :give_back)
+    ["PLAN" | "RACK" | "NEXT" | "ACCEPT" | "MOUNTED" | "RETURN", ..] => fail Refusal.bad_arguments
     else => fail Refusal.unknown_command
   }
 }
@@ -63,7 +70,8 @@ fn parse_span(word: Str) -> Span? {
 
 pub fn format_assignment(assignment: Assignment?) -> Text {
   Assignment { rack, job } = assignment else return "NONE"
-  "OFFER {rack} {format_item(job.item)}"
+  kind = if job.status is :accepted(_) { "HELD" } else { "OFFER" }
+  "{kind} {rack} {format_item(job.item)}"
 }
 
 pub fn format_listing(jobs: [Job]) -> Text {
@@ -72,6 +80,8 @@ pub fn format_listing(jobs: [Job]) -> Text {
     status: Text = match job.status {
       :waiting => "waiting"
       :offered(technician) => "offered {technician}"
+      :accepted(technician) => "accepted {technician}"
+      :mounted(technician) => "mounted {technician}"
     }
 
     text.add("\n{format_item(job.item)} {status}")

@@ -1,7 +1,7 @@
 // One rack's jobs, and the rules for changing them. Other modules can't write a Rack's fields.
 import server/store
 import ./gear { Item, Name }
-import ./job { Job }
+import ./job { Job, Report }
 import ./refusal { Refusal }
 
 // A rack is saved whole at each change, so its size is limited.
@@ -33,4 +33,14 @@ pub fn Rack.offer_next(edit self, technician: Name) -> Job? {
   at = try @first_available()
   @jobs[at].status = :offered(technician)
   @jobs[at]
+}
+
+pub fn Rack.position_of(self, item: Name) -> Size {
+  @jobs.find_where(job => job.item.name == item) else fail Refusal.no_such_item
+}
+
+pub fn Rack.report(edit self, at: Size, technician: Name, report: Report) {
+  require at < @jobs.size
+
+  @jobs[at].status = @jobs[at].status_after(technician, report)
 }

@@ -9,3 +9,6 @@ pub type Refusal =
   | too_many_items   // The rack would have more than `rack.max_jobs` items.
   | too_late         // A lighter item above the new one is already in progress.
   | no_such_rack     // Nothing has been planned for that rack.
+  | no_such_item     // The rack has no item with that name.
+  | not_yours        // The technician doesn't hold that job.
+  | not_accepted     // A job has to be accepted before it's reported mounted.

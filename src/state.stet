@@ -3,7 +3,7 @@
 import server/saved_state
 import server/store
 import ./gear { Item, Name }
-import ./job { Job }
+import ./job { Job, Report }
 import ./rack { Rack }
 import ./refusal { Refusal }
 
@@ -68,4 +68,10 @@ pub fn State.assign(edit self, technician: Name) -> Assignment? {
   job = rack.offer_next(technician) else panic("the index says that a job is available")
   @racks.put(name, rack)
   Assignment { rack: name, job }
+}
+
+pub fn State.report(edit self, rack_name: Name, item: Name, technician: Name, report: Report) {
+  var rack = @rack(rack_name)
+  rack.report(rack.position_of(item), technician, report)
+  @racks.put(rack_name, rack)
 }

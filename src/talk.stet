@@ -56,6 +56,8 @@ fn respond(member: Member, request: Request) -> Text {
     :plan(rack, items) => dispatch.change(state => state.plan(rack, items))
     :list(rack) => return protocol.format_listing(database.state().rack(rack).jobs)
     :next => return protocol.format_assignment(dispatch.change(state => state.assign(member.name)))
+    :report(rack, item, report) =>
+      dispatch.change(state => state.report(rack, item, member.name, report))
   }
 
   "OK"
