@@ -27,3 +27,8 @@ pub fn reconnect(names: [Str]) {
   for name in names { close(name) }
   connect(names)
 }
+
+// Returns what arrives on the named connection within `timeout`.
+pub fn receive(connection: Str, timeout: Duration = 100ms) -> Text {
+  write_bytes(connection, "", timeout).bytes().utf8_lossy().trim_end()
+}

@@ -5,6 +5,7 @@ import tasks
 import server/listener
 import server/saved_state
 import ./crew { Crew }
+import ./dispatch { Handhelds }
 import ./state { database }
 import ./talk
 
@@ -30,5 +31,7 @@ fn main() {
   system.private_file_modes()  // so that this machine's other users can't read what it saves
   options = cli.read<Options>("mounting-queue")
   roster = crew.from_env(options.lead)
-  with saved_state.Store = database.open() { database.upkeep().run(() => serve(options, roster)) }
+  with saved_state.Store = database.open(), Handhelds = dispatch.Line.new() {
+    database.upkeep().run(() => serve(options, roster))
+  }
 }

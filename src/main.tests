@@ -1,6 +1,9 @@
 // Scenes for each command. They run the real main on a simulated network, disk and clock.
-import server/scenarios { power_loss, set_disk_fault, start, write_bytes }
-import ./handheld { connect, crew_settings, reconnect, send, token_of }
+import tasks
+import server/scenarios {
+  checkpoint, close, power_loss, send_sigterm, set_disk_fault, start, wait, write_bytes,
+}
+import ./handheld { connect, crew_settings, receive, reconnect, send, token_of }
 
 with scenarios
 
@@ -102,7 +105,7 @@ test "a job is passed over while a heavier item below it is unmounted" {
     expect send("lee", "PLAN r1 switch 9-9 4000 ups 1-2 30000 disks 20-23 50000") == "OK"
     expect send("ann", "NEXT") == "OFFER r1 ups 1-2 30000"
     expect send("bob", "NEXT") == "OFFER r1 disks 20-23 50000"
-    expect send("cy", "NEXT") == "NONE"
+    expect send("cy", "NEXT 0") == "NONE"
   })
 }
 
@@ -113,7 +116,7 @@ test "a job is passed over while its span overlaps or touches one in progress" {
     expect send("ann", "NEXT") == "OFFER r1 a 5-6 5"
     expect send("bob", "NEXT") == "OFFER r1 b 8-8 5"
     expect send("cy", "NEXT") == "OFFER r1 c 3-3 5"
-    expect send("lee", "NEXT") == "NONE"
+    expect send("lee", "NEXT 0") == "NONE"
   })
 }
 
@@ -134,11 +137,11 @@ test "mounting a job frees the lighter one above it, and the one beside it" {
     expect send("lee", "PLAN r1 ups 1-2 30000 switch 9-9 4000 disks 3-6 50000") == "OK"
     expect send("ann", "NEXT") == "OFFER r1 ups 1-2 30000"
     expect send("ann", "ACCEPT r1 ups") == "OK"
-    expect send("bob", "NEXT") == "NONE"
+    expect send("bob", "NEXT 0") == "NONE"
     expect send("ann", "MOUNTED r1 ups") == "OK"
 
     expect send("bob", "NEXT") == "OFFER r1 disks 3-6 50000"
-    expect send("ann", "NEXT") == "NONE"
+    expect send("ann", "NEXT 0") == "NONE"
     for request in ["ACCEPT", "MOUNTED"] { expect send("bob", "{request} r1 disks") == "OK" }
     expect send("ann", "NEXT") == "OFFER r1 switch 9-9 4000"
     expect send("lee", "RACK r1")
@@ -200,7 +203,91 @@ test "an accepted job is still held after a power failure" {
     power_loss()
     start([])
     reconnect(["ann", "bob"])
-    expect send("bob", "NEXT") == "NONE"
+    expect send("bob", "NEXT 0") == "NONE"
     expect send("ann", "NEXT") == "HELD r1 a 1-1 5"
+  })
+}
+
+// ## Waiting in line
+
+test "waiting handhelds are served in the order that they asked, as jobs become mountable" {
+  with_server(() => {
+    for name in ["cy", "ann", "bob"] { expect send(name, "NEXT") == "" }
+    expect send("lee", "PLAN r1 ups 1-2 30000 a 5-5 4000 b 9-9 4000") == "OK"
+    expect receive("cy") == "OFFER r1 ups 1-2 30000"
+    expect send("cy", "ACCEPT r1 ups") == "OK"
+    expect receive("ann") == ""
+
+    // The technician who frees the jobs asks again at once, and still doesn't jump the line.
+    expect send("cy", "MOUNTED r1 ups\nNEXT") == "OK"
+    expect receive("ann") == "OFFER r1 a 5-5 4000"
+    expect receive("bob") == "OFFER r1 b 9-9 4000"
+    expect send("bob", "RETURN r1 b") == "OK"
+    expect receive("cy") == "OFFER r1 b 9-9 4000"
+  })
+}
+
+test "a wait ends when its time is up, and otherwise outlasts the idle timeout" {
+  with_server(() => {
+    expect send("ann", "NEXT 5") == ""
+    expect send("bob", "NEXT") == ""
+    expect send("cy", "NEXT {Int.max_value()}") == ""
+    expect receive("ann", 1s) == ""
+    expect receive("ann", 2s) == "NONE"
+
+    wait(13h, jumps: 10)
+    reconnect(["lee"])
+    expect send("lee", "PLAN r1 a 1-1 5 b 9-9 5") == "OK"
+    expect receive("bob") == "OFFER r1 a 1-1 5"
+    expect receive("cy") == "OFFER r1 b 9-9 5"
+  })
+}
+
+test "a handheld that disconnects leaves the line" {
+  with_server(() => {
+    for name in ["ann", "bob"] { expect send(name, "NEXT") == "" }
+    close("ann")
+    expect send("lee", "PLAN r1 a 1-1 5") == "OK"
+    expect receive("bob") == "OFFER r1 a 1-1 5"
+  })
+}
+
+test "a technician who waits on two connections gets one job" {
+  with_server(() => {
+    expect send("spare", "HELLO {token_of("ann")}") == "OK ann"
+    for name in ["ann", "spare", "bob"] { expect send(name, "NEXT") == "" }
+    expect send("lee", "PLAN r1 a 1-1 5 b 9-9 5") == "OK"
+    for name in ["ann", "spare"] { expect receive(name) == "OFFER r1 a 1-1 5" }
+    expect receive("bob") == "OFFER r1 b 9-9 5"
+  })
+}
+
+test "of three who ask at once for two touching jobs, one gets a job" {
+  with_server(() => {
+    expect send("lee", "PLAN r1 a 1-1 5 b 2-2 5") == "OK"
+    replies =
+      simulate(only: [], () => tasks.map(["ann", "bob", "cy"], name => send(name, "NEXT 1", 3s)))
+    expect replies.sorted() == ["NONE", "NONE", "OFFER r1 a 1-1 5"]
+  })
+}
+
+test "an offer that can't be saved isn't made" {
+  with_server(() => {
+    expect send("lee", "PLAN r1 a 1-1 5") == "OK"
+    set_disk_fault(:full)
+    expect send("ann", "NEXT") == "ERR not_saved"
+    set_disk_fault(:ok)
+    expect send("bob", "NEXT") == "OFFER r1 a 1-1 5"
+  })
+}
+
+test "a shutdown ends a wait" {
+  with_server(() => {
+    expect send("ann", "NEXT") == ""
+    since = checkpoint()
+    send_sigterm()
+    expect since.exit_codes() == [0]
+    expect checkpoint().at - since.at < 2_000
+    expect receive("ann") == "NONE"
   })
 }

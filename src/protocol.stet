@@ -10,13 +10,13 @@ pub const max_line_size = 20_000
 pub type Request =
   | plan(rack: Name, items: List<Item>)
   | list(rack: Name)
-  | next
+  | next(timeout: Duration)
   | report(rack: Name, item: Name, report: Report)
 
 pub fn Request.needs_lead(self) -> Bool {
   match self {
     :plan(_, _) => true
-    :list(_) | :next | :report(_, _, _) => false
+    :list(_) | :next(_) | :report(_, _, _) => false
   }
 }
 
@@ -34,7 +34,8 @@ pub fn parse(line: [u8]) -> Request {
   match words {
     ["PLAN", rack, _, ..] => :plan(parse_name(rack), parse_items(words[2..]))
     ["RACK", rack] => :list(parse_name(rack))
-    ["NEXT"] => :next
+    ["NEXT"] => :next(forever)
+    ["NEXT", seconds] => :next(parse_seconds(seconds))
     ["ACCEPT", rack, item] => :report(parse_name(rack), parse_name(item), :accept)
     ["MOUNTED", rack, item] => :report(parse_name(rack), parse_name(item), :mount)
     ["RETURN", rack, item] => :report(parse_name(rack), parse_name(item), :give_back)
@@ -44,6 +45,11 @@ pub fn parse(line: [u8]) -> Request {
 }
 
 fn parse_name(word: Str) -> Name { Name.of(word) else fail Refusal.bad_arguments }
+
+fn parse_seconds(word: Str) -> Duration {
+  seconds = word.parse_digits(10) else fail Refusal.bad_arguments
+  Duration.from_seconds(Int.of(seconds) else fail Refusal.bad_arguments)
+}
 
 fn parse_items(words: [Str]) -> List<Item> {
   words.chunks(3).map(fields => parse_item(fields) else fail Refusal.bad_arguments)

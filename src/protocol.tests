@@ -24,3 +24,10 @@ test "any other line is unknown" {
 test "no line makes the parser panic" (line: List<u8>) {
   _ = parse(concat([each("", "PLAN r1 a "), line])) catch _ { return }
 }
+
+expect parse("NEXT") == :next(forever)
+expect parse("NEXT 90") == :next(90s)
+
+test "a wait is a whole number of seconds" {
+  expect parse("NEXT {each("-1", "1.5", "1s", "1 2", "99999999999999999999")}") fails :bad_arguments
+}

@@ -40,6 +40,8 @@ pub const database = saved_state.Database<State>.new()
 
 pub fn State.rack(self, name: Name) -> Rack { @racks.get(name) else fail Refusal.no_such_rack }
 
+pub fn State.has_available_job(self) -> Bool { @racks.all_by(it => it.available).count() > 0 }
+
 pub fn State.held_by(self, technician: Name) -> Assignment? {
   (name, rack) = try @racks.find(it => it.holder, technician)
   job = rack.jobs.first_where(job => job.holder() == technician)

@@ -28,11 +28,12 @@ pub fn handle_connection(edit connection: listener.Connection, crew: Crew) {
   connection.idle_timeout = member_idle_timeout
   loop {
     line = read_request(edit connection)
-    reply = respond(member, protocol.parse(line)) catch e {
+    reply = respond(edit connection, member, protocol.parse(line)) catch e {
       match e {
         // The client may be speaking another protocol, so its later lines mustn't run as commands.
         Refusal(:unknown_command) => return connection.send("ERR unknown_command\n")
         Refusal(reason) => "ERR {reason.name}"
+        listener.EndReason(reason) => fail reason
         error.Error(failure) => {
           Log.line("can't save a change: {failure}")
           if failure.had_no_effect() { "ERR not_saved" } else { "ERR maybe_saved" }
@@ -49,13 +50,14 @@ fn read_request(edit connection: listener.Connection) -> List<u8> {
   connection.read_line(protocol.max_line_size)
 }
 
-fn respond(member: Member, request: Request) -> Text {
+fn respond(edit connection: listener.Connection, member: Member, request: Request) -> Text {
   if request.needs_lead() and not member.is_lead { fail Refusal.leads_only }
 
   match request {
     :plan(rack, items) => dispatch.change(state => state.plan(rack, items))
     :list(rack) => return protocol.format_listing(database.state().rack(rack).jobs)
-    :next => return protocol.format_assignment(dispatch.change(state => state.assign(member.name)))
+    :next(timeout) =>
+      return protocol.format_assignment(dispatch.next_job(edit connection, member.name, timeout))
     :report(rack, item, report) =>
       dispatch.change(state => state.report(rack, item, member.name, report))
   }
