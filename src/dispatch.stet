@@ -1,10 +1,14 @@
 // Makes the changes that connections ask for, and keeps handhelds in line for the next job.
 import error
+import tasks
 import server/listener
 import server/rules
 import server/waiters
 import ./gear { Name }
+import ./job { OfferWindow }
 import ./state { Assignment, database, State }
+
+const sweep_interval = 250ms
 
 // Any technician can do any job, so they all wait under one key.
 const any_job = "job"
@@ -27,13 +31,33 @@ fn turns() -> Size {
   if database.state().has_available_job() { 1 } else { 0 }
 }
 
-// Runs `apply` on a draft of the state, and returns once its edits are on disk.
-pub fn change<T: Copy + Owned, E: Copy + Owned>(
-  apply: pure fn(edit State) -> T fails E uses nothing,
+pub data Dispatcher { accept_within: Duration }
+
+fn Dispatcher.window_at(self, now: Moment) -> OfferWindow {
+  OfferWindow { cutoff: now - @accept_within, now }
+}
+
+// Runs `apply` on a draft of the state, and returns once its edits are on disk. Lapsed offers are
+// ended first, so no request acts on one, however late the sweep is.
+pub fn Dispatcher.change<T: Copy + Owned, E: Copy + Owned>(
+  self,
+  apply: pure fn(edit State, Moment) -> T fails E uses nothing,
 ) -> T {
-  result = database.change(rules.no_caller(), (state, _) => apply(edit state))
+  result = database.change(rules.no_caller(), (state, tx) => {
+    state.end_lapsed_offers(@window_at(tx.now))
+    apply(edit state, tx.now)
+  })
+
   Handhelds.wake(turns())
   result
+}
+
+// Ends lapsed offers while no request does, so that a waiting handheld gets their jobs.
+pub fn Dispatcher.sweep_offers(self) {
+  while tasks.sleep(sweep_interval) is :woke {
+    if database.state().racks_with_lapsed_offers(@window_at(Clock.now())).is_empty() { continue }
+    @change((_, _) => {}) catch failure { Log.line("can't end a lapsed offer yet: {failure}") }
+  }
 }
 
 // `wait_in_queue` can't pass on a failure, so a turn's failure comes out as its result.
@@ -41,12 +65,13 @@ type Turn = assigned(Assignment) | failed(error.Error)
 
 // Returns the job that the technician holds, or else waits in line for one. Returns none if the
 // time runs out or the server is stopping.
-pub fn next_job(
+pub fn Dispatcher.next_job(
+  self,
   edit connection: listener.Connection,
   technician: Name,
   timeout: Duration,
 ) -> Assignment? {
-  if change(state => state.held_by(technician)) is some(held) { return held }
+  if @change((state, _) => state.held_by(technician)) is some(held) { return held }
 
   turn = try waiters.wait_in_queue(
     edit connection,
@@ -54,7 +79,7 @@ pub fn next_job(
     timeout,
     waiters.WaitOptions {},
     query => Handhelds.answer(query, turns()),
-    _ => take_turn(technician),
+    _ => @take_turn(technician),
   )
   match turn {
     :assigned(assignment) => assignment
@@ -62,7 +87,10 @@ pub fn next_job(
   }
 }
 
-fn take_turn(technician: Name) -> Turn? {
-  assignment = change(state => state.assign(technician)) catch failure { return :failed(failure) }
+fn Dispatcher.take_turn(self, technician: Name) -> Turn? {
+  assignment = @change((state, now) => state.assign(technician, now)) catch failure {
+    return :failed(failure)
+  }
+
   :assigned(try assignment)
 }

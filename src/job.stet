@@ -4,7 +4,7 @@ import ./refusal { Refusal }
 
 pub type Status =
   | waiting
-  | offered(technician: Name)
+  | offered(technician: Name, at: Moment)
   | accepted(technician: Name)
   | mounted(technician: Name)
 
@@ -17,12 +17,21 @@ pub data Job { item: Item, place: Int, status: Status = :waiting }
 // Returns the technician who has the job in progress.
 pub fn Job.holder(self) -> Name? {
   match @status {
-    :offered(technician) | :accepted(technician) => technician
+    :offered(technician, _) | :accepted(technician) => technician
     :waiting | :mounted(_) => none
   }
 }
 
-pub fn Job.is_in_progress(self) -> Bool { @status is :offered(_) | :accepted(_) }
+pub fn Job.is_in_progress(self) -> Bool { @status is :offered(_, _) | :accepted(_) }
+
+// An offer is still open if it was made after `cutoff`, and no later than `now`.
+pub data OfferWindow { cutoff: Moment, now: Moment }
+
+// An offer from the future is over too. The clock has been set back, so its age isn't known, and it
+// would otherwise block its rack until the clock caught up.
+pub fn Job.has_lapsed(self, window: OfferWindow) -> Bool {
+  @status is :offered(_, at) and not (window.cutoff < at <= window.now)
+}
 
 // Whether this job keeps another in its rack from being handed out for now.
 pub fn Job.blocks(self, other: Job) -> Bool {

@@ -5,24 +5,29 @@ import tasks
 import server/listener
 import server/saved_state
 import ./crew { Crew }
-import ./dispatch { Handhelds }
+import ./dispatch { Dispatcher, Handhelds }
 import ./state { database }
 import ./talk
 
+type AcceptTime = Duration where 1s <= it <= 24h, "has to be from 1s to 24h"
+
 // Hands rack-mounting jobs to technicians' handhelds.
 data Options is cli.Cli {
-  listen: net.Address,  // where handhelds connect
-  lead: List<Text>,     // a name in TOKENS that may plan racks
+  listen: net.Address,              // where handhelds connect
+  lead: List<Text>,                 // a name in TOKENS that may plan racks
+  accept_within: AcceptTime = 30s,  // how long a technician has to accept an offer
 }
 
 fn serve(options: Options, roster: Crew) {
+  dispatcher = Dispatcher { accept_within: options.accept_within }
   has_listened = listener.serve(
     options.listen.host,
     options.listen.port,
     talk.options,
     port => Console.line("listening on {options.listen.line_with_port(port)}"),
-    connection => talk.handle_connection(edit connection, roster),
+    connection => talk.handle_connection(edit connection, roster, dispatcher),
     talk.send_goodbye,
+    background: () => dispatcher.sweep_offers(),
   )
   if not has_listened { tasks.quit(1) }
 }

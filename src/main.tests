@@ -1,7 +1,7 @@
 // Scenes for each command. They run the real main on a simulated network, disk and clock.
 import tasks
 import server/scenarios {
-  checkpoint, close, power_loss, send_sigterm, set_disk_fault, start, wait, write_bytes,
+  checkpoint, close, move_clock, power_loss, send_sigterm, set_disk_fault, start, wait, write_bytes,
 }
 import ./handheld { connect, crew_settings, receive, reconnect, send, token_of }
 
@@ -289,5 +289,56 @@ test "a shutdown ends a wait" {
     expect since.exit_codes() == [0]
     expect checkpoint().at - since.at < 2_000
     expect receive("ann") == "NONE"
+  })
+}
+
+// ## Offers that aren't accepted in time
+
+test "a lapsed offer goes to the next handheld in line, and can no longer be accepted" {
+  with_server(() => {
+    expect send("lee", "PLAN r1 a 1-1 5") == "OK"
+    expect send("ann", "NEXT") == "OFFER r1 a 1-1 5"
+    expect send("bob", "NEXT", 29s) == ""
+    expect receive("bob", 1200ms) == "OFFER r1 a 1-1 5"
+    expect send("ann", "ACCEPT r1 a") == "ERR not_yours"
+    expect send("bob", "ACCEPT r1 a") == "OK"
+  })
+}
+
+test "a lapsed offer keeps its place in line, and asking again doesn't extend it" {
+  with_server(() => {
+    expect send("lee", "PLAN r1 a 1-1 5 b 9-9 5") == "OK"
+    for _ in 0..2 {
+      expect send("ann", "NEXT") == "OFFER r1 a 1-1 5"
+      wait(15s)
+    }
+
+    expect send("bob", "NEXT") == "OFFER r1 a 1-1 5"
+  })
+}
+
+test "an offer is over as soon as the clock jumps out of its time, either way" {
+  with_server(() => {
+    expect send("lee", "PLAN r1 a 1-1 5") == "OK"
+    expect send("ann", "NEXT") == "OFFER r1 a 1-1 5"
+    move_clock(each(30s, -1h))
+    expect send("ann", "ACCEPT r1 a") == "ERR not_yours"
+    expect send("bob", "NEXT") == "OFFER r1 a 1-1 5"
+  })
+}
+
+test "an offer from before a restart still lapses, and an accepted job never does" {
+  with_server(() => {
+    expect send("lee", "PLAN r1 a 1-1 5 b 9-9 5") == "OK"
+    expect send("ann", "NEXT\nACCEPT r1 a") == "OFFER r1 a 1-1 5\nOK"
+    expect send("bob", "NEXT") == "OFFER r1 b 9-9 5"
+
+    power_loss()
+    start([])
+    reconnect(["cy"])
+    expect send("cy", "NEXT", 20s) == ""
+    expect receive("cy", 10s) == "OFFER r1 b 9-9 5"
+    wait(1m)
+    expect send("cy", "RACK r1") == "OK 2\na 1-1 5 accepted ann\nb 9-9 5 waiting"
   })
 }

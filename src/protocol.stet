@@ -85,7 +85,7 @@ pub fn format_listing(jobs: [Job]) -> Text {
   for job in jobs {
     status: Text = match job.status {
       :waiting => "waiting"
-      :offered(technician) => "offered {technician}"
+      :offered(technician, _) => "offered {technician}"
       :accepted(technician) => "accepted {technician}"
       :mounted(technician) => "mounted {technician}"
     }

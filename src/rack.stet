@@ -1,7 +1,7 @@
 // One rack's jobs, and the rules for changing them. Other modules can't write a Rack's fields.
 import server/store
 import ./gear { Item, Name }
-import ./job { Job, Report }
+import ./job { Job, OfferWindow, Report }
 import ./refusal { Refusal }
 
 // A rack is saved whole at each change, so its size is limited.
@@ -29,9 +29,9 @@ pub fn Rack.first_available(self) -> Size? {
   @jobs.find_where(job => job.status is :waiting and not @jobs.any(other => other.blocks(job)))
 }
 
-pub fn Rack.offer_next(edit self, technician: Name) -> Job? {
+pub fn Rack.offer_next(edit self, technician: Name, now: Moment) -> Job? {
   at = try @first_available()
-  @jobs[at].status = :offered(technician)
+  @jobs[at].status = :offered(technician, now)
   @jobs[at]
 }
 
@@ -43,4 +43,9 @@ pub fn Rack.report(edit self, at: Size, technician: Name, report: Report) {
   require at < @jobs.size
 
   @jobs[at].status = @jobs[at].status_after(technician, report)
+}
+
+pub fn Rack.end_lapsed_offers(edit self, window: OfferWindow) {
+  @jobs =
+    @jobs.map(job => if job.has_lapsed(window) { Job { ..job, status: :waiting } } else { job })
 }

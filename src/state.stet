@@ -3,15 +3,16 @@
 import server/saved_state
 import server/store
 import ./gear { Item, Name }
-import ./job { Job, Report }
+import ./job { Job, OfferWindow, Report }
 import ./rack { Rack }
 import ./refusal { Refusal }
 
 pub data Assignment { rack: Name, job: Job }
 
 data RackIndexes {
-  available: store.Index<Int>,  // The place in line of the rack's first available job.
-  holder: store.Index<Name>,    // Each technician who holds one of its jobs.
+  available: store.Index<Int>,   // The place in line of the rack's first available job.
+  holder: store.Index<Name>,     // Each technician who holds one of its jobs.
+  offered: store.Index<Moment>,  // When each offer that's yet to be accepted was made.
 }
 
 RackIndexes is store.Indexes<Name, Rack> {
@@ -20,6 +21,7 @@ RackIndexes is store.Indexes<Name, Rack> {
     for job in rack.jobs {
       // The store refuses any change that would give a technician jobs in two racks.
       if job.holder() is some(technician) { @holder.add_unique(technician) }
+      if job.status is :offered(_, at) { @offered.add(at) }
     }
   }
 }
@@ -62,12 +64,12 @@ pub fn State.plan(edit self, rack_name: Name, items: [Item]) {
 
 // Offers the first available job in line. A technician who already holds a job gets that one again,
 // so a handheld that has lost a reply can simply ask once more.
-pub fn State.assign(edit self, technician: Name) -> Assignment? {
+pub fn State.assign(edit self, technician: Name, now: Moment) -> Assignment? {
   if @held_by(technician) is some(held) { return held }
 
   [name] = @racks.all_by(it => it.available).limit(1).keys() else return none
   var rack = @racks.get(name) else panic("the index lists this rack")
-  job = rack.offer_next(technician) else panic("the index says that a job is available")
+  job = rack.offer_next(technician, now) else panic("the index says that a job is available")
   @racks.put(name, rack)
   Assignment { rack: name, job }
 }
@@ -76,4 +78,16 @@ pub fn State.report(edit self, rack_name: Name, item: Name, technician: Name, re
   var rack = @rack(rack_name)
   rack.report(rack.position_of(item), technician, report)
   @racks.put(rack_name, rack)
+}
+
+pub fn State.racks_with_lapsed_offers(self, window: OfferWindow) -> Set<Name> {
+  too_old = @racks.all_by(it => it.offered).through(window.cutoff).keys()
+  from_the_future = @racks.all_by(it => it.offered).after(window.now).keys()
+  Set.of(too_old + from_the_future)
+}
+
+pub fn State.end_lapsed_offers(edit self, window: OfferWindow) {
+  for name in @racks_with_lapsed_offers(window) {
+    _ = @racks.update(name, rack => rack.end_lapsed_offers(window))
+  }
 }

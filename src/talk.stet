@@ -3,7 +3,7 @@ import error
 import net
 import server/listener
 import ./crew { Crew, Member }
-import ./dispatch
+import ./dispatch { Dispatcher }
 import ./protocol { Request }
 import ./refusal { Refusal }
 import ./state { database }
@@ -18,7 +18,7 @@ pub const options: listener.Options = listener.Options {
   memory_per_connection: 64 << 10,
 }
 
-pub fn handle_connection(edit connection: listener.Connection, crew: Crew) {
+pub fn handle_connection(edit connection: listener.Connection, crew: Crew, dispatcher: Dispatcher) {
   hello = read_request(edit connection)
   member = crew.sign_in(connection.socket, protocol.parse_hello(hello)) catch reason {
     return connection.send("ERR {reason.name}\n")
@@ -28,7 +28,7 @@ pub fn handle_connection(edit connection: listener.Connection, crew: Crew) {
   connection.idle_timeout = member_idle_timeout
   loop {
     line = read_request(edit connection)
-    reply = respond(edit connection, member, protocol.parse(line)) catch e {
+    reply = respond(edit connection, dispatcher, member, protocol.parse(line)) catch e {
       match e {
         // The client may be speaking another protocol, so its later lines mustn't run as commands.
         Refusal(:unknown_command) => return connection.send("ERR unknown_command\n")
@@ -50,16 +50,21 @@ fn read_request(edit connection: listener.Connection) -> List<u8> {
   connection.read_line(protocol.max_line_size)
 }
 
-fn respond(edit connection: listener.Connection, member: Member, request: Request) -> Text {
+fn respond(
+  edit connection: listener.Connection,
+  dispatcher: Dispatcher,
+  member: Member,
+  request: Request,
+) -> Text {
   if request.needs_lead() and not member.is_lead { fail Refusal.leads_only }
 
   match request {
-    :plan(rack, items) => dispatch.change(state => state.plan(rack, items))
+    :plan(rack, items) => dispatcher.change((state, _) => state.plan(rack, items))
     :list(rack) => return protocol.format_listing(database.state().rack(rack).jobs)
     :next(timeout) =>
-      return protocol.format_assignment(dispatch.next_job(edit connection, member.name, timeout))
+      return protocol.format_assignment(dispatcher.next_job(edit connection, member.name, timeout))
     :report(rack, item, report) =>
-      dispatch.change(state => state.report(rack, item, member.name, report))
+      dispatcher.change((state, _) => state.report(rack, item, member.name, report))
   }
 
   "OK"
