@@ -26,8 +26,11 @@ test "a connection has to begin with a valid token, or nothing that it sends is 
   })
 }
 
-test "only a lead can plan" {
-  with_server(() => { expect send("ann", "PLAN r1 ups 1-2 5") == "ERR leads_only" })
+test "only a lead can plan, remove or recall" {
+  with_server(() => {
+    expect send("ann", each("PLAN r1 ups 1-2 5", "REMOVE r1 ups", "RECALL r1 ups"))
+      == "ERR leads_only"
+  })
 }
 
 // ## Planning
@@ -340,5 +343,37 @@ test "an offer from before a restart still lapses, and an accepted job never doe
     expect receive("cy", 10s) == "OFFER r1 b 9-9 5"
     wait(1m)
     expect send("cy", "RACK r1") == "OK 2\na 1-1 5 accepted ann\nb 9-9 5 waiting"
+  })
+}
+
+// ## A lead's corrections
+
+test "a lead can recall an abandoned job, which goes to the next handheld in line" {
+  with_server(() => {
+    expect send("lee", "PLAN r1 a 1-1 5") == "OK"
+    expect send("lee", "RECALL r1 a") == "ERR not_in_progress"
+    expect send("ann", "NEXT\nACCEPT r1 a") == "OFFER r1 a 1-1 5\nOK"
+    expect send("bob", "NEXT") == ""
+    expect send("lee", "RECALL r1 a") == "OK"
+    expect receive("bob") == "OFFER r1 a 1-1 5"
+    expect send("ann", "MOUNTED r1 a") == "ERR not_yours"
+
+    expect send("bob", "ACCEPT r1 a\nMOUNTED r1 a") == "OK\nOK"
+    expect send("lee", "RECALL r1 a") == "ERR not_in_progress"
+  })
+}
+
+test "a lead can remove an item that nobody holds, which frees those above it" {
+  with_server(() => {
+    expect send("lee", "PLAN r1 switch 9-9 4000 ups 1-2 30000") == "OK"
+    expect send("ann", "NEXT") == "OFFER r1 ups 1-2 30000"
+    expect send("lee", "REMOVE r1 ups") == "ERR in_progress"
+    expect send("ann", "RETURN r1 ups") == "OK"
+    expect send("lee", "REMOVE r1 ups") == "OK"
+    expect send("ann", "NEXT") == "OFFER r1 switch 9-9 4000"
+
+    expect send("ann", "ACCEPT r1 switch\nMOUNTED r1 switch") == "OK\nOK"
+    expect send("lee", "REMOVE r1 switch") == "OK"
+    expect send("lee", "RACK r1") == "ERR no_such_rack"
   })
 }

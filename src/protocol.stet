@@ -9,13 +9,15 @@ pub const max_line_size = 20_000
 
 pub type Request =
   | plan(rack: Name, items: List<Item>)
+  | remove(rack: Name, item: Name)
+  | recall(rack: Name, item: Name)
   | list(rack: Name)
   | next(timeout: Duration)
   | report(rack: Name, item: Name, report: Report)
 
 pub fn Request.needs_lead(self) -> Bool {
   match self {
-    :plan(_, _) => true
+    :plan(_, _) | :remove(_, _) | :recall(_, _) => true
     :list(_) | :next(_) | :report(_, _, _) => false
   }
 }
@@ -33,13 +35,16 @@ pub fn parse(line: [u8]) -> Request {
   words = text.words().list()
   match words {
     ["PLAN", rack, _, ..] => :plan(parse_name(rack), parse_items(words[2..]))
+    ["REMOVE", rack, item] => :remove(parse_name(rack), parse_name(item))
+    ["RECALL", rack, item] => :recall(parse_name(rack), parse_name(item))
     ["RACK", rack] => :list(parse_name(rack))
     ["NEXT"] => :next(forever)
     ["NEXT", seconds] => :next(parse_seconds(seconds))
     ["ACCEPT", rack, item] => :report(parse_name(rack), parse_name(item), :accept)
     ["MOUNTED", rack, item] => :report(parse_name(rack), parse_name(item), :mount)
     ["RETURN", rack, item] => :report(parse_name(rack), parse_name(item), :give_back)
-    ["PLAN" | "RACK" | "NEXT" | "ACCEPT" | "MOUNTED" | "RETURN", ..] => fail Refusal.bad_arguments
+    ["PLAN" | "REMOVE" | "RECALL" | "RACK" | "NEXT" | "ACCEPT" | "MOUNTED" | "RETURN", ..] =>
+      fail Refusal.bad_arguments
     else => fail Refusal.unknown_command
   }
 }

@@ -49,3 +49,18 @@ pub fn Rack.end_lapsed_offers(edit self, window: OfferWindow) {
   @jobs =
     @jobs.map(job => if job.has_lapsed(window) { Job { ..job, status: :waiting } } else { job })
 }
+
+// Takes a job away from its holder, and puts it back in line.
+pub fn Rack.recall(edit self, at: Size) {
+  require at < @jobs.size
+
+  if not @jobs[at].is_in_progress() { fail Refusal.not_in_progress }
+  @jobs[at].status = :waiting
+}
+
+pub fn Rack.remove(edit self, at: Size) {
+  require at < @jobs.size
+
+  if @jobs[at].is_in_progress() { fail Refusal.in_progress }
+  _ = @jobs.remove(at)
+}

@@ -12,3 +12,5 @@ pub type Refusal =
   | no_such_item     // The rack has no item with that name.
   | not_yours        // The technician doesn't hold that job.
   | not_accepted     // A job has to be accepted before it's reported mounted.
+  | in_progress      // A job can't be removed while a technician holds it.
+  | not_in_progress  // Nobody holds the job, so it can't be recalled.

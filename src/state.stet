@@ -75,9 +75,28 @@ pub fn State.assign(edit self, technician: Name, now: Moment) -> Assignment? {
 }
 
 pub fn State.report(edit self, rack_name: Name, item: Name, technician: Name, report: Report) {
+  @edit_job(rack_name, item, (rack, at) => rack.report(at, technician, report))
+}
+
+pub fn State.recall(edit self, rack_name: Name, item: Name) {
+  @edit_job(rack_name, item, (rack, at) => rack.recall(at))
+}
+
+pub fn State.remove(edit self, rack_name: Name, item: Name) {
+  @edit_job(rack_name, item, (rack, at) => rack.remove(at))
+}
+
+// Gives `apply` the rack and the item's position in it. A rack that's left empty is forgotten.
+fn State.edit_job(
+  edit self,
+  rack_name: Name,
+  item: Name,
+  apply: fn(edit Rack, Size) fails Refusal,
+) {
   var rack = @rack(rack_name)
-  rack.report(rack.position_of(item), technician, report)
-  @racks.put(rack_name, rack)
+  at = rack.position_of(item)
+  apply(edit rack, at)
+  if rack.jobs.is_empty() { @racks.remove(rack_name) } else { @racks.put(rack_name, rack) }
 }
 
 pub fn State.racks_with_lapsed_offers(self, window: OfferWindow) -> Set<Name> {

@@ -60,6 +60,8 @@ fn respond(
 
   match request {
     :plan(rack, items) => dispatcher.change((state, _) => state.plan(rack, items))
+    :remove(rack, item) => dispatcher.change((state, _) => state.remove(rack, item))
+    :recall(rack, item) => dispatcher.change((state, _) => state.recall(rack, item))
     :list(rack) => return protocol.format_listing(database.state().rack(rack).jobs)
     :next(timeout) =>
       return protocol.format_assignment(dispatcher.next_job(edit connection, member.name, timeout))
