@@ -8,13 +8,28 @@ import ./refusal { Refusal }
 pub const max_jobs = 200
 
 // The jobs are in the order of their places in line.
-pub type Rack { pub readonly jobs: List<Job> = [] }
+pub type Rack { pub readonly jobs: List<Job> = [] } where jobs.size <= max_jobs
+  // Every heavier item below a job in progress is mounted.
+  claim every upper in @jobs {
+    every lower in @jobs {
+      if is_held(upper) { not is_missing_under(lower, upper) }
+    }
+  }
+
+  // There's a free unit between any two jobs in progress.
+  claim every i, one in @jobs {
+    every j, other in @jobs {
+      if i != j and is_held(one) and is_held(other) { are_apart(one, other) }
+    }
+  }
 
 pub Rack is store.Row
 
 pub fn Rack.new() -> Rack { Rack {} }
 
 pub fn Rack.plan(edit self, item: Item, place: Int) {
+  claim if succeeds { @jobs == old @jobs + [Job { item, place }] } else { @jobs == old @jobs }
+
   if @jobs.any(job => job.item.name == item.name) { fail Refusal.duplicate_item }
   if @jobs.size >= max_jobs { fail Refusal.too_many_items }
   if @jobs.any(job => job.is_in_progress() and item.must_precede(job.item)) {
@@ -26,10 +41,23 @@ pub fn Rack.plan(edit self, item: Item, place: Int) {
 
 // Returns the position of the first job that can be handed out.
 pub fn Rack.first_available(self) -> Size? {
+  // It's safe, and no job that's ahead of it in line would have been.
+  claim if result is some(at) { at < @jobs.size and is_safe_to_offer(@jobs, @jobs[at]) }
+  claim every i in 0..(result else @jobs.size) { not is_safe_to_offer(@jobs, @jobs[i]) }
+
   @jobs.find_where(job => job.status is :waiting and not @jobs.any(other => other.blocks(job)))
 }
 
 pub fn Rack.offer_next(edit self, technician: Name, now: Moment) -> Job? {
+  // The first available job, which nobody held, goes to this technician.
+  claim if (old self).first_available() is some(at) {
+    only_status_changed(old @jobs, @jobs, at)
+      and @jobs[at].status == :offered(technician, now)
+      and result == @jobs[at]
+  } else {
+    result is none and @jobs == old @jobs
+  }
+
   at = try @first_available()
   @jobs[at].status = :offered(technician, now)
   @jobs[at]
@@ -41,11 +69,33 @@ pub fn Rack.position_of(self, item: Name) -> Size {
 
 pub fn Rack.report(edit self, at: Size, technician: Name, report: Report) {
   require at < @jobs.size
+  claim only_status_changed(old @jobs, @jobs, at)
+
+  // Nobody but its holder can change a job.
+  claim if not is_held_by((old @jobs)[at], technician) { @jobs == old @jobs }
+
+  // It's only mounted once it has been accepted.
+  claim if @jobs[at].status is :mounted(_) { (old @jobs)[at].status is :accepted(_) | :mounted(_) }
+
+  // Its holder can always give it back, and it then waits in the same place.
+  claim if is_held_by((old @jobs)[at], technician) and report is :give_back {
+    succeeds and @jobs[at].status is :waiting
+  }
 
   @jobs[at].status = @jobs[at].status_after(technician, report)
 }
 
 pub fn Rack.end_lapsed_offers(edit self, window: OfferWindow) {
+  // Each lapsed offer waits again in the same place, and every other job is left alone.
+  claim @jobs.size == old @jobs.size
+  claim every i, job in old @jobs {
+    if job.status is :offered(_, at) and (at <= window.cutoff or at > window.now) {
+      @jobs[i] == Job { ..job, status: :waiting }
+    } else {
+      @jobs[i] == job
+    }
+  }
+
   @jobs =
     @jobs.map(job => if job.has_lapsed(window) { Job { ..job, status: :waiting } } else { job })
 }
@@ -53,6 +103,10 @@ pub fn Rack.end_lapsed_offers(edit self, window: OfferWindow) {
 // Takes a job away from its holder, and puts it back in line.
 pub fn Rack.recall(edit self, at: Size) {
   require at < @jobs.size
+  claim succeeds == is_held((old @jobs)[at])
+  claim if succeeds {
+    only_status_changed(old @jobs, @jobs, at) and @jobs[at].status is :waiting
+  }
 
   if not @jobs[at].is_in_progress() { fail Refusal.not_in_progress }
   @jobs[at].status = :waiting
@@ -60,7 +114,56 @@ pub fn Rack.recall(edit self, at: Size) {
 
 pub fn Rack.remove(edit self, at: Size) {
   require at < @jobs.size
+  claim fails == is_held((old @jobs)[at])
+  claim if succeeds { @jobs == (old @jobs)[..at] + (old @jobs)[at + 1..] }
 
   if @jobs[at].is_in_progress() { fail Refusal.in_progress }
   _ = @jobs.remove(at)
+}
+
+// ## The claims' terms
+// These repeat the spec's words, and call none of the code that they check.
+
+spec fn is_held(job: Job) -> Bool { job.status is not :waiting and job.status is not :mounted(_) }
+
+spec fn is_held_by(job: Job, technician: Name) -> Bool {
+  job.status == :accepted(technician) or (job.status is :offered(name, _) and name == technician)
+}
+
+spec fn is_missing_under(lower: Job, upper: Job) -> Bool {
+  lower.item.span.bottom < upper.item.span.bottom
+    and lower.item.weight > upper.item.weight
+    and lower.status is not :mounted(_)
+}
+
+spec fn are_apart(one: Job, other: Job) -> Bool {
+  other.item.span.bottom - one.item.span.top >= 2 or one.item.span.bottom - other.item.span.top >= 2
+}
+
+spec fn is_safe_to_offer(jobs: [Job], job: Job) -> Bool {
+  job.status is :waiting and every other in jobs {
+    not is_missing_under(other, job) and (are_apart(other, job) or not is_held(other))
+  }
+}
+
+spec fn only_status_changed(before: [Job], after: [Job], at: Int) -> Bool {
+  after.size == before.size and every i, job in before {
+    if i == at {
+      after[i].item == job.item and after[i].place == job.place
+    } else {
+      after[i] == job
+    }
+  }
+}
+
+// A crew is never stuck. While nobody holds a job in a rack that isn't finished, one is available.
+pub proof fn some_job_is_available(rack: Rack, waiting: Job) {
+  require rack.jobs.has(waiting) and waiting.status is :waiting
+  require every job in rack.jobs { not is_held(job) }
+  claim rack.first_available() is not none
+  decreases waiting.item.span.bottom
+
+  if rack.jobs.first_where(job => is_missing_under(job, waiting)) is some(lower) {
+    some_job_is_available(rack, lower)
+  }
 }
