@@ -1,0 +1,129 @@
+// A slow, plain version of the queue, written from the spec. It calls none of the server's code.
+// One list holds every rack's jobs, in their order in line.
+
+pub data Entry {
+  rack: Text,
+  item: Text,
+  bottom: Int,
+  top: Int,
+  weight: Int,
+  stage: Stage = :waiting,
+  technician: Text = "",
+}
+
+pub type Stage = waiting | offered | accepted | mounted
+
+pub data Model { line: List<Entry> = [] }
+
+pub fn Entry.text(self) -> Text { "{@item} {@bottom}-{@top} {@weight}" }
+
+fn Entry.is_held(self) -> Bool { @stage is :offered | :accepted }
+
+pub fn Entry.is_heavier_and_below(self, other: Entry) -> Bool {
+  @rack == other.rack and @bottom < other.bottom and @weight > other.weight
+}
+
+pub fn Entry.collides_with(self, other: Entry) -> Bool {
+  if @rack != other.rack { return false }
+  for unit in @bottom..=@top {
+    for other_unit in other.bottom..=other.top {
+      if (unit - other_unit).abs() <= 1 { return true }
+    }
+  }
+
+  false
+}
+
+pub fn Model.held_by(self, who: Str) -> Entry? {
+  @line.first_where(entry => entry.is_held() and entry.technician == who)
+}
+
+pub fn Model.let_offers_lapse(edit self) {
+  for edit entry in @line {
+    if entry.stage is :offered { entry.stage = :waiting }
+  }
+}
+
+// Returns the reply to a well-formed request that `who` is allowed to send.
+pub fn Model.answer(edit self, who: Str, request: Str) -> Text {
+  match request.words().list() {
+    ["PLAN", rack, item, span, weight] => {
+      (bottom, top) = span.cut('-')
+      @plan(Entry { rack, item, bottom: number(bottom), top: number(top), weight: number(weight) })
+    }
+    ["NEXT", _] => @next(who)
+    ["RACK", rack] => @list(rack)
+    [verb, rack, item] => {
+      if not @line.any(entry => entry.rack == rack) { return "ERR no_such_rack" }
+      at = @line.find_where(entry => entry.rack == rack and entry.item == item)
+        else return "ERR no_such_item"
+      if verb is "REMOVE" | "RECALL" { @correct(verb, at) } else { @report(who, verb, at) }
+    }
+    else => panic("the model doesn't know this request")
+  }
+}
+
+fn number(word: Str?) -> Int { word?.to_int() else panic("that isn't a number") }
+
+fn Model.plan(edit self, added: Entry) -> Text {
+  if @line.any(entry => entry.rack == added.rack and entry.item == added.item) {
+    return "ERR duplicate_item"
+  }
+
+  if @line.any(entry => entry.is_held() and added.is_heavier_and_below(entry)) {
+    return "ERR too_late"
+  }
+
+  @line.push(added)
+  "OK"
+}
+
+fn Model.is_available(self, job: Entry) -> Bool {
+  job.stage is :waiting
+    and @line.filter(entry => entry.is_heavier_and_below(job)).all(entry => entry.stage is :mounted)
+    and @line.filter(entry => entry.is_held()).all(entry => not entry.collides_with(job))
+}
+
+fn Model.next(edit self, who: Str) -> Text {
+  if @held_by(who) is none and @line.find_where(job => @is_available(job)) is some(at) {
+    @line[at].stage = :offered
+    @line[at].technician = who
+  }
+
+  job = @held_by(who) else return "NONE"
+  "{if job.stage is :offered { "OFFER" } else { "HELD" }} {job.rack} {job.text()}"
+}
+
+fn Model.list(self, rack: Str) -> Text {
+  rows = @line.filter(entry => entry.rack == rack).map(entry => {
+    who: Text = if entry.stage is :waiting { "" } else { " {entry.technician}" }
+    "{entry.text()} {entry.stage.name}{who}"
+  })
+
+  if rows.is_empty() { "ERR no_such_rack" } else { "OK {rows.size}\n{rows.join("\n")}" }
+}
+
+fn Model.report(edit self, who: Str, verb: Str, at: Size) -> Text {
+  edit job = @line[at]
+  if job.technician != who { return "ERR not_yours" }
+  job.stage = match (verb, job.stage) {
+    ("ACCEPT", :offered | :accepted) => :accepted
+    ("MOUNTED", :accepted | :mounted) => :mounted
+    ("MOUNTED", :offered) => return "ERR not_accepted"
+    ("RETURN", :offered | :accepted) => :waiting
+    else => return "ERR not_yours"
+  }
+
+  "OK"
+}
+
+fn Model.correct(edit self, verb: Str, at: Size) -> Text {
+  match (verb, @line[at].is_held()) {
+    ("REMOVE", true) => return "ERR in_progress"
+    ("REMOVE", false) => _ = @line.remove(at)
+    (_, true) => @line[at].stage = :waiting
+    (_, false) => return "ERR not_in_progress"
+  }
+
+  "OK"
+}
