@@ -325,6 +325,7 @@ test "an offer is over as soon as the clock jumps out of its time, either way" {
     expect send("lee", "PLAN r1 a 1-1 5") == "OK"
     expect send("ann", "NEXT") == "OFFER r1 a 1-1 5"
     move_clock(each(30s, -1h))
+    if each(false, true) { expect send("lee", "RACK r1") == "OK 1\na 1-1 5 waiting" }
     expect send("ann", "ACCEPT r1 a") == "ERR not_yours"
     expect send("bob", "NEXT") == "OFFER r1 a 1-1 5"
   })

@@ -6,7 +6,6 @@ import ./crew { Crew, Member }
 import ./dispatch { Dispatcher }
 import ./protocol { Request }
 import ./refusal { Refusal }
-import ./state { database }
 
 // A handheld is silent for as long as a job takes, so once it has signed in it gets a whole shift.
 const member_idle_timeout = 12h
@@ -62,7 +61,10 @@ fn respond(
     :plan(rack, items) => dispatcher.change((state, _) => state.plan(rack, items))
     :remove(rack, item) => dispatcher.change((state, _) => state.remove(rack, item))
     :recall(rack, item) => dispatcher.change((state, _) => state.recall(rack, item))
-    :list(rack) => return protocol.format_listing(database.state().rack(rack).jobs)
+    :list(rack) => {
+      // This edits nothing itself, but as a change it never sees an offer that has lapsed.
+      return protocol.format_listing(dispatcher.change((state, _) => state.rack(rack)).jobs)
+    }
     :next(timeout) =>
       return protocol.format_assignment(dispatcher.next_job(edit connection, member.name, timeout))
     :report(rack, item, report) =>
