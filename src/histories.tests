@@ -1,7 +1,8 @@
 // Compares the real server's replies with the model's.
+import concurrency_check { Call, Timing }
 import sim
 import tasks
-import server/scenarios { move_clock }
+import server/scenarios { move_clock, set_disk_fault }
 import ./handheld { connect, crew_settings, send, technicians }
 import ./main
 import ./model { Model }
@@ -51,6 +52,56 @@ test "one request at a time, the server answers as the model does" {
         request = if who == "lee" { any_lead_request() } else { any_technician_request(held) }
         expect send(who, request) == model.answer(who, request)
       }
+    })
+  })
+}
+
+data Step { who: Text, request: Text }
+
+// Sends eight requests, at a pace that makes them overlap with other people's.
+fn record_calls(who: Str) -> List<Call<Step, Text>> {
+  var calls = List<Call<Step, Text>>(), held: Text? = none
+  for _ in 0..8 {
+    var request = if who == "lee" { any_lead_request() } else { any_technician_request(held) }
+    if request == "NEXT 0" { request = "NEXT {Sim.below(2)}" }
+    call = concurrency_check.call(
+      Step { who, request },
+      Timing { gaps: [0s, 0s, 1ms, 100ms] },
+      step => send(step.who, step.request, 5s),
+    )
+
+    match (request.words().list(), (call.result else "").words().list()) {
+      (_, ["OFFER" | "HELD", rack, item, ..]) => held = "{rack} {item}"
+      (["MOUNTED" | "RETURN", ..], ["OK"]) | (_, ["ERR", "not_yours"]) => held = none
+      else => {}
+    }
+
+    calls.push(call)
+  }
+
+  calls
+}
+
+test "concurrent claims and completions match some sequential order" {
+  scenarios.run(main.main, settings: crew_settings(), () => {
+    people = ["lee", "ann", "bob", "cy"]
+    connect(people)
+    simulate(only: [], () => {
+      var start = Model {}
+      for _ in 0..8 {
+        plan = any_plan()
+        expect send("lee", plan) == start.answer("lee", plan)
+      }
+
+      // A slow disk keeps each change in flight while others arrive.
+      if Sim.below(2) == 0 { set_disk_fault(:slow(30ms), optional: true) }
+      calls = concurrency_check.merge(tasks.map(people, who => record_calls(who)))
+      violation = concurrency_check.find_violation(
+        start,
+        calls,
+        (model, call) => call.result == model.answer(call.request.who, call.request.request),
+      )
+      expect violation is none
     })
   })
 }
