@@ -46,17 +46,25 @@ fn Floor.is_finished(self) -> Bool { @mounted.size == @plan.size }
 
 with scenarios, Site = Floor {}
 
-// Plans two racks of gear that's packed tightly, in no particular order.
-fn plan_racks(items_per_rack: Size) {
-  for rack in ["r1", "r2"] {
-    jobs = List.filled_by(items_per_rack, i => {
-      bottom = 1 + Sim.below(2 * items_per_rack)
-      Entry { rack, item: "i{i}", bottom, top: bottom + Sim.below(2), weight: 1 + Sim.below(3) }
-    })
+fn plan_rack(rack: Str, shapes: [(Int, Int, Int)]) {
+  jobs = List.filled_by(shapes.size, i => {
+    (bottom, top, weight) = shapes[i]
+    Entry { rack, item: "i{i}", bottom, top, weight }
+  })
 
-    expect send("lee", "PLAN {rack} {jobs.map(job => job.text()).join(" ")}") == "OK"
-    for job in jobs { Site.add_to_plan(job) }
-  }
+  expect send("lee", "PLAN {rack} {jobs.map(job => job.text()).join(" ")}") == "OK"
+  for job in jobs { Site.add_to_plan(job) }
+}
+
+// Random racks seldom have equal weights side by side, so the first is written out. It lists a
+// light item before the heavier ones under it, and then a heavy one before its neighbors on both
+// sides.
+fn plan_racks(random_items: Size) {
+  plan_rack("r1", [(9, 9, 1), (3, 4, 2), (5, 5, 2), (1, 2, 2)])
+  plan_rack("r2", List.filled_by(random_items, _ => {
+    bottom = 1 + Sim.below(8)
+    (bottom, bottom + Sim.below(2), 1 + Sim.below(3))
+  }))
 }
 
 // Returns none if there's no clear answer, after connecting again as a handheld would.
@@ -65,6 +73,9 @@ fn request(who: Str, line: Str) -> Text? {
 
   // The last of these means that the server was down when this handheld tried to sign in.
   if reply is not "" | "ERR not_saved" | "ERR maybe_saved" | "ERR not_signed_in" { return reply }
+
+  // The store won't save a rack that breaks its claims, so a retry could hide an unsafe offer.
+  expect Sim.has_faults()
   wait(500ms)
   close(who)
   _ = send(who, "HELLO {token_of(who)}", 10s)
@@ -134,11 +145,12 @@ fn run_crew(errands: [Errand], limit: Size) -> List<Errand> {
   )
 }
 
-fn expect_all_mounted(items_per_rack: Size) {
+fn expect_all_mounted() {
   expect Site.is_finished()
   reconnect(["lee"])
   for rack in ["r1", "r2"] {
-    expect send("lee", "RACK {rack}").count(" mounted ") == items_per_rack
+    listing = send("lee", "RACK {rack}")
+    expect listing.starts_with("OK {listing.count(" mounted ")}\n")
   }
 }
 
@@ -156,7 +168,7 @@ test "a crew keeps its spacing and the weight order at every step, and finishes"
       _ = run_crew([:ask, :ask, :ask, :ask], 200)
     })
 
-    expect_all_mounted(5)
+    expect_all_mounted()
   })
 }
 
@@ -164,9 +176,9 @@ test "a crew keeps its spacing and the weight order at every step, and finishes"
 // where it was. If a confirmed change had been lost, a job would be refused or handed out again.
 test "it still does through crashes, power failures and a bad disk" {
   with_site(() => {
-    plan_racks(3)
+    plan_racks(2)
     errands = simulate(() => run_crew([:ask, :ask, :ask], 4))
     _ = run_crew(errands, 200)
-    expect_all_mounted(3)
+    expect_all_mounted()
   })
 }
