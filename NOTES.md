@@ -7,7 +7,7 @@
 - **What if a heavier item is planned late, under a lighter one?** It's refused while the lighter
   one is in progress. It's accepted if the lighter one is already mounted.
 - **What if a handheld goes silent after it accepts?** The technician may still be holding the gear,
-  so the job stays theirs, with no time limit.
+  so the job stays theirs until they report on it or a lead recalls it.
 - **How long is "in time"?** 30 seconds, unless the operator sets another time.
 
 ## Rules that must always hold
@@ -19,3 +19,20 @@ A job is *in progress* from the moment it's offered until it's mounted or back i
 4. A job that's given back, or not accepted in time, is available again in its original place in line.
 5. I don't wait while there's a job that I could safely do, unless someone has waited longer.
 6. What the server has confirmed is still so after a crash or a power failure.
+
+## Other rules
+- All racks share one line of jobs, in the order planned. A blocked job is passed over and keeps its
+  place, and doesn't hold back its neighbors.
+- Items of equal weight don't wait for each other, and nor do two that start at the same unit,
+  except that they can't be worked at once.
+- A technician holds one job at a time, however many connections they have. A lead can take jobs too.
+- A job that's given back may be offered to the same technician again, if they're next in line.
+- A handheld that disconnects, or closes its sending side, loses its place in line. An offer that it
+  already has stays open until it lapses, even across a restart. Asking again doesn't extend it.
+- Nobody is told when their offer lapses. A waiting handheld gets the job within about 250 ms.
+- Offers go by the machine's clock, and one lapses at once if that's set back by over a minute, to
+  before it was made.
+- `ACCEPT` and `MOUNTED` reply `OK` when they're repeated. A repeated `RETURN` gets `ERR not_yours`,
+  and a repeated `PLAN` gets `ERR duplicate_item`.
+- A rack is forgotten when its last item is removed. Nothing else is ever removed.
+- A signed-in connection is closed after 12 hours of silence, unless it's waiting for a job.

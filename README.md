@@ -1,3 +1,84 @@
 # Mounting job queue
 
-A TCP server that hands rack-mounting jobs to technicians' handhelds.
+A TCP server that hands rack-mounting jobs to technicians' handhelds. A lead plans each rack, and the
+handhelds wait in line. A job is handed out only once every heavier item below it is mounted, and
+while nobody has a job whose span overlaps or touches it. Each change is on disk before its reply.
+
+## Running it
+`stet build` writes tmp/main. Give each person a random token of at least 16 bytes, and not these:
+
+    TOKENS=lee:lees-long-secret,ann:anns-long-secret tmp/main --listen 127.0.0.1:7000 --lead lee
+
+`--lead` can be repeated, and `--accept-within 45s` changes the 30 seconds that an offer stays open.
+The data is kept in the folder that `DATA` names, or in ./data. The connection isn't encrypted, so
+use a private network or a TLS proxy.
+
+Here is a session, as in `nc 127.0.0.1 7000`. The lines marked `>` are the ones to type.
+
+    > HELLO lees-long-secret
+    OK lee
+    > PLAN r1 switch 20-20 4500 ups 1-2 38000
+    OK
+    > NEXT
+    OFFER r1 ups 1-2 38000
+    > ACCEPT r1 ups
+    OK
+    > MOUNTED r1 ups
+    OK
+    > NEXT
+    OFFER r1 switch 20-20 4500
+    > RACK r1
+    OK 2
+    switch 20-20 4500 offered lee
+    ups 1-2 38000 mounted lee
+
+## The protocol
+A request is one line of words, and replies come in the order of the requests. A name is 1 to 64
+printable ASCII characters with no spaces. A span such as `3-4` includes both ends, and its units
+run from 1, at the bottom, to 1000. A weight is in whole grams, up to 10000000.
+
+| Request | What it does | Reply |
+|-|-|-|
+| `HELLO token` | Signs in. It has to be the first line. | `OK name` |
+| `NEXT [seconds]` | Waits in line for a job, for as long as it takes unless it gives a time. If you already hold a job, you get that one at once. | `OFFER rack item span weight`, or `HELD …` if you've accepted it, or `NONE` if the time runs out or the server is stopping |
+| `ACCEPT rack item` | Accepts your offer. Don't start work before the `OK`. | `OK` |
+| `MOUNTED rack item` | Reports your accepted job mounted. | `OK` |
+| `RETURN rack item` | Gives your job back, accepted or not. | `OK` |
+| `RACK rack` | Lists a rack's jobs. | `OK n`, and n lines of `item span weight status [technician]` |
+
+These are for leads only, and reply `OK`:
+
+| Request | What it does |
+|-|-|
+| `PLAN rack item span weight …` | Adds all of the items to the rack and to the end of the line, or none of them. Send a rack's whole list in one line, or a light item may go out before the server knows of a heavy one under it. A rack holds 200 items. |
+| `RECALL rack item` | Takes a job from its holder and puts it back in line. The holder isn't told, so check that they've stopped. |
+| `REMOVE rack item` | Forgets an item that nobody holds, whether it's waiting or mounted. |
+
+A refused request gets `ERR reason` and changes nothing. src/refusal.stet lists the reasons. Accepting
+an offer too late gets `ERR not_yours`. If the disk fails or memory is full, the reply is
+`ERR not_saved` or `ERR maybe_saved`. After those, or a lost connection, a technician can send the
+same request again. The server closes the connection after a failed sign-in, an unknown command,
+`ERR line_too_long` (over 20,000 bytes) or `ERR server_full`.
+
+## What's proved
+These are claims about any one rack, in src/rack.stet:
+- No job is offered or accepted while a heavier item below it is unmounted.
+- There's always a free unit between two jobs in progress.
+- An offer is for the rack's first job that's waiting and safe, and is made whenever there is one.
+- Only its holder's report can change a job, and a report mounts it only after it was accepted.
+- A job that's given back, recalled or found to have lapsed waits again in the same place.
+- A rack never gets stuck: if nobody holds a job in it and any is waiting, one can be offered.
+
+## What's only tested
+The order of jobs across racks, the order of waiting handhelds, that a technician holds one job at a
+time, the timing of offers, sign-in, the protocol's text, and that confirmed changes survive a crash.
+- src/main.tests has examples of each command, on a simulated network, disk and clock.
+- src/histories.tests compares sequential and concurrent requests with a plain model.
+- src/crews.tests checks spacing and weight order at every step of simulated crews, with crashes,
+  power failures and disk faults.
+- test/run.stet has 300 technicians fill ten 200-item racks on the built server.
+
+## The code
+gear.stet, job.stet and rack.stet have the rules for one rack, and state.stet saves the racks and
+picks the next job among them. dispatch.stet makes each change and keeps the handhelds in line.
+talk.stet serves a connection, with protocol.stet for its text and crew.stet for sign-in.
