@@ -28,6 +28,7 @@ pub Rack is store.Row
 pub fn Rack.new() -> Rack { Rack {} }
 
 pub fn Rack.plan(edit self, item: Item, place: Int) {
+  claim succeeds == may_add(old @jobs, item)
   claim if succeeds { @jobs == old @jobs + [Job { item, place }] } else { @jobs == old @jobs }
 
   if @jobs.any(job => job.item.name == item.name) { fail Refusal.duplicate_item }
@@ -64,12 +65,17 @@ pub fn Rack.offer_next(edit self, technician: Name, now: Moment) -> Job? {
 }
 
 pub fn Rack.position_of(self, item: Name) -> Size {
+  claim succeeds == any job in @jobs { job.item.name == item }
+  claim if succeeds { result < @jobs.size and @jobs[result].item.name == item }
+
   @jobs.find_where(job => job.item.name == item) else fail Refusal.no_such_item
 }
 
 pub fn Rack.report(edit self, at: Size, technician: Name, report: Report) {
   require at < @jobs.size
   claim only_status_changed(old @jobs, @jobs, at)
+  claim succeeds == may_report((old @jobs)[at], technician, report)
+  claim if succeeds { is_as_reported(@jobs[at], technician, report) } else { @jobs == old @jobs }
 
   // Nobody but its holder can change a job.
   claim if not is_held_by((old @jobs)[at], technician) { @jobs == old @jobs }
@@ -106,6 +112,8 @@ pub fn Rack.recall(edit self, at: Size) {
   claim succeeds == is_held((old @jobs)[at])
   claim if succeeds {
     only_status_changed(old @jobs, @jobs, at) and @jobs[at].status is :waiting
+  } else {
+    @jobs == old @jobs
   }
 
   if not @jobs[at].is_in_progress() { fail Refusal.not_in_progress }
@@ -116,6 +124,7 @@ pub fn Rack.remove(edit self, at: Size) {
   require at < @jobs.size
   claim fails == is_held((old @jobs)[at])
   claim if succeeds { @jobs == (old @jobs)[..at] + (old @jobs)[at + 1..] }
+  claim if fails { @jobs == old @jobs }
 
   if @jobs[at].is_in_progress() { fail Refusal.in_progress }
   _ = @jobs.remove(at)
@@ -143,6 +152,29 @@ spec fn are_apart(one: Job, other: Job) -> Bool {
 spec fn is_safe_to_offer(jobs: [Job], job: Job) -> Bool {
   job.status is :waiting and every other in jobs {
     not is_missing_under(other, job) and (are_apart(other, job) or not is_held(other))
+  }
+}
+
+// An item needs a new name, room in the rack, and no lighter job in progress above it.
+spec fn may_add(jobs: [Job], item: Item) -> Bool {
+  jobs.size < 200 and every job in jobs {
+    job.item.name != item.name
+      and not (is_held(job) and is_missing_under(Job { item, place: 0 }, job))
+  }
+}
+
+spec fn may_report(job: Job, technician: Name, report: Report) -> Bool {
+  match report {
+    :accept | :give_back => is_held_by(job, technician)
+    :mount => job.status == :accepted(technician) or job.status == :mounted(technician)
+  }
+}
+
+spec fn is_as_reported(job: Job, technician: Name, report: Report) -> Bool {
+  match report {
+    :accept => job.status == :accepted(technician)
+    :mount => job.status == :mounted(technician)
+    :give_back => job.status is :waiting
   }
 }
 
