@@ -133,7 +133,9 @@ pub fn Rack.remove(edit self, at: Size) {
 // ## The claims' terms
 // These repeat the spec's words, and call none of the code that they check.
 
-spec fn is_held(job: Job) -> Bool { job.status is not :waiting and job.status is not :mounted(_) }
+pub spec fn is_held(job: Job) -> Bool {
+  job.status is not :waiting and job.status is not :mounted(_)
+}
 
 spec fn is_held_by(job: Job, technician: Name) -> Bool {
   job.status == :accepted(technician) or (job.status is :offered(name, _) and name == technician)
@@ -156,21 +158,21 @@ spec fn is_safe_to_offer(jobs: [Job], job: Job) -> Bool {
 }
 
 // An item needs a new name, room in the rack, and no lighter job in progress above it.
-spec fn may_add(jobs: [Job], item: Item) -> Bool {
+pub spec fn may_add(jobs: [Job], item: Item) -> Bool {
   jobs.size < 200 and every job in jobs {
     job.item.name != item.name
       and not (is_held(job) and is_missing_under(Job { item, place: 0 }, job))
   }
 }
 
-spec fn may_report(job: Job, technician: Name, report: Report) -> Bool {
+pub spec fn may_report(job: Job, technician: Name, report: Report) -> Bool {
   match report {
     :accept | :give_back => is_held_by(job, technician)
     :mount => job.status == :accepted(technician) or job.status == :mounted(technician)
   }
 }
 
-spec fn is_as_reported(job: Job, technician: Name, report: Report) -> Bool {
+pub spec fn is_as_reported(job: Job, technician: Name, report: Report) -> Bool {
   match report {
     :accept => job.status == :accepted(technician)
     :mount => job.status == :mounted(technician)
@@ -178,7 +180,7 @@ spec fn is_as_reported(job: Job, technician: Name, report: Report) -> Bool {
   }
 }
 
-spec fn only_status_changed(before: [Job], after: [Job], at: Int) -> Bool {
+pub spec fn only_status_changed(before: [Job], after: [Job], at: Int) -> Bool {
   after.size == before.size and every i, job in before {
     if i == at {
       after[i].item == job.item and after[i].place == job.place

@@ -4,7 +4,7 @@ import server/saved_state
 import server/store
 import ./gear { Item, Name }
 import ./job { Job, OfferWindow, Report }
-import ./rack { Rack }
+import ./rack { is_as_reported, is_held, may_add, may_report, only_status_changed, Rack }
 import ./refusal { Refusal }
 
 pub data Assignment { rack: Name, job: Job }
@@ -40,7 +40,11 @@ pub State is saved_state.Stored {
 
 pub const database = saved_state.Database<State>.new()
 
-pub fn State.rack(self, name: Name) -> Rack { @racks.get(name) else fail Refusal.no_such_rack }
+pub fn State.rack(self, name: Name) -> Rack {
+  claim if succeeds { result.jobs == @jobs_in(name) } else { @jobs_in(name).is_empty() }
+
+  @racks.get(name) else fail Refusal.no_such_rack
+}
 
 pub fn State.has_available_job(self) -> Bool { @racks.all_by(it => it.available).count() > 0 }
 
@@ -53,8 +57,21 @@ pub fn State.held_by(self, technician: Name) -> Assignment? {
 
 // Adds the items to a rack, which may be new, and puts them at the end of the line in this order.
 pub fn State.plan(edit self, rack_name: Name, items: [Item]) {
+  claim @differs_only_in(old self, rack_name)
+  claim succeeds == may_add_all((old self).jobs_in(rack_name), items)
+  claim if succeeds {
+    is_extended((old self).jobs_in(rack_name), @jobs_in(rack_name), items, old @next_place)
+      and @next_place == old @next_place + items.size
+  }
+
+  claim if fails { identical(@racks, old @racks) }
+
   var rack = @racks.get(rack_name) else Rack.new()
-  for item in items {
+  for done, item in items {
+    invariant @next_place == old @next_place + done
+    invariant is_extended((old self).jobs_in(rack_name), rack.jobs, items[..done], old @next_place)
+    invariant may_add_all((old self).jobs_in(rack_name), items[..done])
+
     rack.plan(item, @next_place)
     @next_place += 1
   }
@@ -75,14 +92,41 @@ pub fn State.assign(edit self, technician: Name, now: Moment) -> Assignment? {
 }
 
 pub fn State.report(edit self, rack_name: Name, item: Name, technician: Name, report: Report) {
+  spec before = (old self).jobs_in(rack_name)
+  claim succeeds
+    == (position(before, item) is some(at) and may_report(before[at], technician, report))
+  claim if succeeds and position(before, item) is some(at) {
+    @only_status_changed(old self, rack_name, at)
+      and is_as_reported(@jobs_in(rack_name)[at], technician, report)
+  }
+
+  claim if fails { identical(self, old self) }
+
   @edit_job(rack_name, item, (rack, at) => rack.report(at, technician, report))
 }
 
 pub fn State.recall(edit self, rack_name: Name, item: Name) {
+  spec before = (old self).jobs_in(rack_name)
+  claim succeeds == (position(before, item) is some(at) and is_held(before[at]))
+  claim if succeeds and position(before, item) is some(at) {
+    @only_status_changed(old self, rack_name, at) and @jobs_in(rack_name)[at].status is :waiting
+  }
+
+  claim if fails { identical(self, old self) }
+
   @edit_job(rack_name, item, (rack, at) => rack.recall(at))
 }
 
 pub fn State.remove(edit self, rack_name: Name, item: Name) {
+  spec before = (old self).jobs_in(rack_name)
+  claim succeeds == (position(before, item) is some(at) and not is_held(before[at]))
+  claim if succeeds and position(before, item) is some(at) {
+    @jobs_in(rack_name) == before[..at] + before[at + 1..]
+  }
+
+  claim @differs_only_in(old self, rack_name) and @next_place == old @next_place
+  claim if fails { identical(self, old self) }
+
   @edit_job(rack_name, item, (rack, at) => rack.remove(at))
 }
 
@@ -108,5 +152,47 @@ pub fn State.racks_with_lapsed_offers(self, window: OfferWindow) -> Set<Name> {
 pub fn State.end_lapsed_offers(edit self, window: OfferWindow) {
   for name in @racks_with_lapsed_offers(window) {
     _ = @racks.update(name, rack => rack.end_lapsed_offers(window))
+  }
+}
+
+// ## The claims' terms
+// Like those in rack.stet, these call none of the code that they check, and use no index.
+
+spec fn State.jobs_in(self, rack_name: Name) -> [Job] {
+  if @racks.row(rack_name) is some(rack) { rack.jobs } else { [] }
+}
+
+spec fn position(jobs: [Job], item: Name) -> Int? { jobs.find_where(job => job.item.name == item) }
+
+spec fn State.differs_only_in(self, before: State, rack_name: Name) -> Bool {
+  every other: Name {
+    if other != rack_name { @jobs_in(other) == before.jobs_in(other) }
+  }
+}
+
+// Nothing in any rack has changed but the status of this one job.
+spec fn State.only_status_changed(self, before: State, rack_name: Name, at: Int) -> Bool {
+  @differs_only_in(before, rack_name)
+    and only_status_changed(before.jobs_in(rack_name), @jobs_in(rack_name), at)
+    and @next_place == before.next_place
+}
+
+// The items fit in the rack, each could be added by itself, and no two have the same name.
+spec fn may_add_all(jobs: [Job], items: [Item]) -> Bool {
+  jobs.size + items.size <= 200 and every i, item in items {
+    may_add(jobs, item) and every j in 0..i { items[j].name != item.name }
+  }
+}
+
+// `after` is `before`, and then the items, which wait at the places from `first_place` on.
+spec fn is_extended(before: [Job], after: [Job], items: [Item], first_place: Int) -> Bool {
+  after.size == before.size + items.size and every i, job in after {
+    if i < before.size {
+      job == before[i]
+    } else {
+      job.item == items[i - before.size]
+        and job.place == first_place + i - before.size
+        and job.status is :waiting
+    }
   }
 }
