@@ -24,6 +24,10 @@ pub fn Job.holder(self) -> Name? {
 
 pub fn Job.is_in_progress(self) -> Bool { @status is :offered(_, _) | :accepted(_) }
 
+pub fn Job.offered_at(self) -> Moment? {
+  if @status is :offered(_, at) { at } else { none }
+}
+
 // An offer is still open if it was made after `cutoff`, and no later than `now`.
 pub data OfferWindow { cutoff: Moment, now: Moment }
 

@@ -331,6 +331,23 @@ test "an offer is over as soon as the clock jumps out of its time, either way" {
   })
 }
 
+test "of two offers in one rack, only the one that's out of its time lapses" {
+  scenarios.run(main, settings: crew_settings() + ["--accept-within", "10m"], () => {
+    connect(["lee", "ann", "bob"])
+    expect send("lee", "PLAN r1 a 1-1 5 b 9-9 5") == "OK"
+    expect send("ann", "NEXT") == "OFFER r1 a 1-1 5"
+    move_clock(9m)
+    expect send("bob", "NEXT") == "OFFER r1 b 9-9 5"
+
+    (jump, listing) = each(
+      (2m, "a 1-1 5 waiting\nb 9-9 5 offered bob"),
+      (-2m, "a 1-1 5 offered ann\nb 9-9 5 waiting"),
+    )
+    move_clock(jump)
+    expect send("lee", "RACK r1") == "OK 2\n{listing}"
+  })
+}
+
 test "an offer from before a restart still lapses, and an accepted job never does" {
   with_server(() => {
     expect send("lee", "PLAN r1 a 1-1 5 b 9-9 5") == "OK"

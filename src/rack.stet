@@ -91,16 +91,13 @@ pub fn Rack.report(edit self, at: Size, technician: Name, report: Report) {
   @jobs[at].status = @jobs[at].status_after(technician, report)
 }
 
+pub fn Rack.oldest_offer(self) -> Moment? { @jobs.filter_map(job => job.offered_at()).min() }
+
+pub fn Rack.newest_offer(self) -> Moment? { @jobs.filter_map(job => job.offered_at()).max() }
+
 pub fn Rack.end_lapsed_offers(edit self, window: OfferWindow) {
   // Each lapsed offer waits again in the same place, and every other job is left alone.
-  claim @jobs.size == old @jobs.size
-  claim every i, job in old @jobs {
-    if job.status is :offered(_, at) and (at <= window.cutoff or at > window.now) {
-      @jobs[i] == Job { ..job, status: :waiting }
-    } else {
-      @jobs[i] == job
-    }
-  }
+  claim only_lapsed_offers_ended(old @jobs, @jobs, window)
 
   @jobs =
     @jobs.map(job => if job.has_lapsed(window) { Job { ..job, status: :waiting } } else { job })
@@ -137,7 +134,7 @@ pub spec fn is_held(job: Job) -> Bool {
   job.status is not :waiting and job.status is not :mounted(_)
 }
 
-spec fn is_held_by(job: Job, technician: Name) -> Bool {
+pub spec fn is_held_by(job: Job, technician: Name) -> Bool {
   job.status == :accepted(technician) or (job.status is :offered(name, _) and name == technician)
 }
 
@@ -184,6 +181,20 @@ pub spec fn only_status_changed(before: [Job], after: [Job], at: Int) -> Bool {
   after.size == before.size and every i, job in before {
     if i == at {
       after[i].item == job.item and after[i].place == job.place
+    } else {
+      after[i] == job
+    }
+  }
+}
+
+pub spec fn is_lapsed(job: Job, window: OfferWindow) -> Bool {
+  job.status is :offered(_, at) and (at <= window.cutoff or at > window.now)
+}
+
+pub spec fn only_lapsed_offers_ended(before: [Job], after: [Job], window: OfferWindow) -> Bool {
+  after.size == before.size and every i, job in before {
+    if is_lapsed(job, window) {
+      after[i] == Job { ..job, status: :waiting }
     } else {
       after[i] == job
     }

@@ -4,25 +4,45 @@ import server/saved_state
 import server/store
 import ./gear { Item, Name }
 import ./job { Job, OfferWindow, Report }
-import ./rack { is_as_reported, is_held, may_add, may_report, only_status_changed, Rack }
+import ./rack {
+  is_as_reported, is_held, is_held_by, is_lapsed, only_lapsed_offers_ended, may_add, may_report,
+  only_status_changed, Rack,
+}
 import ./refusal { Refusal }
 
 pub data Assignment { rack: Name, job: Job }
 
 data RackIndexes {
-  available: store.Index<Int>,   // The place in line of the rack's first available job.
-  holder: store.Index<Name>,     // Each technician who holds one of its jobs.
-  offered: store.Index<Moment>,  // When each offer that's yet to be accepted was made.
+  available: store.Index<Int>,        // The place in line of the rack's first available job.
+  holder: store.Index<Name>,          // Each technician who holds one of its jobs.
+  oldest_offer: store.Index<Moment>,  // When the first of its unaccepted offers was made.
+  newest_offer: store.Index<Moment>,  // When the last of them was.
 }
 
 RackIndexes is store.Indexes<Name, Rack> {
   fn add_keys(edit self, _name: Name, rack: Rack) {
     if rack.first_available() is some(at) { @available.add(rack.jobs[at].place) }
-    for job in rack.jobs {
-      // The store refuses any change that would give a technician jobs in two racks.
-      if job.holder() is some(technician) { @holder.add_unique(technician) }
-      if job.status is :offered(_, at) { @offered.add(at) }
+
+    add_holders(edit @holder, rack.jobs)
+    if rack.oldest_offer() is some(time) { @oldest_offer.add(time) }
+    if rack.newest_offer() is some(time) { @newest_offer.add(time) }
+  }
+}
+
+// This is a function of its own because a proof can't follow `all_by` if `add_keys` has a loop.
+fn add_holders(edit index: store.Index<Name>, jobs: [Job]) {
+  claim every name: Name {
+    index.has(name) == ((old index).has(name) or any job in jobs { is_held_by(job, name) })
+  }
+
+  for done, job in jobs {
+    invariant every name: Name {
+      index.has(name)
+        == ((old index).has(name) or any each in jobs[..done] { is_held_by(each, name) })
     }
+
+    // The store refuses any change that would give a technician jobs in two racks.
+    if job.holder() is some(technician) { index.add_unique(technician) }
   }
 }
 
@@ -144,13 +164,53 @@ fn State.edit_job(
 }
 
 pub fn State.racks_with_lapsed_offers(self, window: OfferWindow) -> Set<Name> {
-  too_old = @racks.all_by(it => it.offered).through(window.cutoff).keys()
-  from_the_future = @racks.all_by(it => it.offered).after(window.now).keys()
-  Set.of(too_old + from_the_future)
+  claim every name: Name {
+    every job in @jobs_in(name) {
+      if is_lapsed(job, window) { result.has(name) }
+    }
+  }
+
+  Set.of(@racks_with_offers_through(window.cutoff) + @racks_with_offers_after(window.now))
+}
+
+fn State.racks_with_offers_through(self, time: Moment) -> List<Name> {
+  claim every name: Name {
+    if @racks.row(name) is some(rack) and rack.oldest_offer() is some(at) and at <= time {
+      result.has(name)
+    }
+  }
+
+  @racks.all_by(it => it.oldest_offer).through(time).keys()
+}
+
+fn State.racks_with_offers_after(self, time: Moment) -> List<Name> {
+  claim every name: Name {
+    if @racks.row(name) is some(rack) and rack.newest_offer() is some(at) and at > time {
+      result.has(name)
+    }
+  }
+
+  @racks.all_by(it => it.newest_offer).after(time).keys()
 }
 
 pub fn State.end_lapsed_offers(edit self, window: OfferWindow) {
-  for name in @racks_with_lapsed_offers(window) {
+  // No lapsed offer is missed, in any rack, and nothing else changes.
+  claim every name: Name {
+    only_lapsed_offers_ended((old self).jobs_in(name), @jobs_in(name), window)
+  }
+
+  claim @next_place == old @next_place
+
+  names = @racks_with_lapsed_offers(window)
+  for name in names {
+    invariant every each: Name {
+      if _rest.has(each) {
+        @jobs_in(each) == (old self).jobs_in(each)
+      } else {
+        only_lapsed_offers_ended((old self).jobs_in(each), @jobs_in(each), window)
+      }
+    }
+
     _ = @racks.update(name, rack => rack.end_lapsed_offers(window))
   }
 }
