@@ -54,8 +54,11 @@ pub type State {
 pub State is store.Tables
 
 pub State is saved_state.Stored {
-  // The rules are about one rack at a time, so they're claims in rack.stet.
-  fn rules(_before: State, _after: State, edit _tx: saved_state.Tx) {}
+  // Every change that the server makes has to prove this, so it's true of all that's ever saved.
+  // As claims on Rack, the names and places would be tested at each save, which is much slower.
+  fn rules(before: State, after: State, edit _tx: saved_state.Tx) {
+    proved require if before.is_valid() { after.is_valid() }
+  }
 }
 
 pub const database = saved_state.Database<State>.new()
@@ -85,6 +88,7 @@ pub fn State.plan(edit self, rack_name: Name, items: [Item]) {
   }
 
   claim if fails { identical(@racks, old @racks) }
+  claim if (old self).is_valid() { @is_valid() }
 
   var rack = @racks.get(rack_name) else Rack.new()
   for done, item in items {
@@ -102,6 +106,8 @@ pub fn State.plan(edit self, rack_name: Name, items: [Item]) {
 // Offers the first available job in line. A technician who already holds a job gets that one again,
 // so a handheld that has lost a reply can simply ask once more.
 pub fn State.assign(edit self, technician: Name, now: Moment) -> Assignment? {
+  claim if (old self).is_valid() { @is_valid() }
+
   if @held_by(technician) is some(held) { return held }
 
   [name] = @racks.all_by(it => it.available).limit(1).keys() else return none
@@ -121,6 +127,7 @@ pub fn State.report(edit self, rack_name: Name, item: Name, technician: Name, re
   }
 
   claim if fails { identical(self, old self) }
+  claim if (old self).is_valid() { @is_valid() }
 
   @edit_job(rack_name, item, (rack, at) => rack.report(at, technician, report))
 }
@@ -133,6 +140,7 @@ pub fn State.recall(edit self, rack_name: Name, item: Name) {
   }
 
   claim if fails { identical(self, old self) }
+  claim if (old self).is_valid() { @is_valid() }
 
   @edit_job(rack_name, item, (rack, at) => rack.recall(at))
 }
@@ -146,6 +154,7 @@ pub fn State.remove(edit self, rack_name: Name, item: Name) {
 
   claim @differs_only_in(old self, rack_name) and @next_place == old @next_place
   claim if fails { identical(self, old self) }
+  claim if (old self).is_valid() { @is_valid() }
 
   @edit_job(rack_name, item, (rack, at) => rack.remove(at))
 }
@@ -200,6 +209,7 @@ pub fn State.end_lapsed_offers(edit self, window: OfferWindow) {
   }
 
   claim @next_place == old @next_place
+  claim if (old self).is_valid() { @is_valid() }
 
   names = @racks_with_lapsed_offers(window)
   for name in names {
@@ -220,6 +230,37 @@ pub fn State.end_lapsed_offers(edit self, window: OfferWindow) {
 
 spec fn State.jobs_in(self, rack_name: Name) -> [Job] {
   if @racks.row(rack_name) is some(rack) { rack.jobs } else { [] }
+}
+
+spec fn State.is_valid(self) -> Bool { @has_distinct_names() and @is_one_line() }
+
+pub proof fn new_state_is_valid() { claim State {}.is_valid() }
+
+spec fn State.has_distinct_names(self) -> Bool {
+  every rack: Name {
+    every i, one in @jobs_in(rack) {
+      every j, other in @jobs_in(rack) {
+        if i != j { one.item.name != other.item.name }
+      }
+    }
+  }
+}
+
+// Each rack is in the order of its places, no place is in two racks, and the next one is last.
+spec fn State.is_one_line(self) -> Bool {
+  every rack: Name {
+    every i, one in @jobs_in(rack) {
+      one.place < @next_place
+        and every j, other in @jobs_in(rack) {
+          if i < j { one.place < other.place }
+        }
+        and every other_rack: Name {
+          every other in @jobs_in(other_rack) {
+            if other_rack != rack { other.place != one.place }
+          }
+        }
+    }
+  }
 }
 
 spec fn position(jobs: [Job], item: Name) -> Int? { jobs.find_where(job => job.item.name == item) }
