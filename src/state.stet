@@ -5,8 +5,8 @@ import server/store
 import ./gear { Item, Name }
 import ./job { Job, OfferWindow, Report }
 import ./rack {
-  is_as_reported, is_held, is_held_by, is_lapsed, only_lapsed_offers_ended, may_add, may_report,
-  only_status_changed, Rack,
+  is_as_reported, is_held, is_held_by, is_lapsed, is_safe_to_offer, may_add, may_report,
+  only_lapsed_offers_ended, only_status_changed, Rack,
 }
 import ./refusal { Refusal }
 
@@ -69,9 +69,39 @@ pub fn State.rack(self, name: Name) -> Rack {
   @racks.get(name) else fail Refusal.no_such_rack
 }
 
-pub fn State.has_available_job(self) -> Bool { @racks.all_by(it => it.available).count() > 0 }
+pub fn State.has_available_job(self) -> Bool {
+  claim result == not @has_nothing_to_offer()
+
+  @first_available_rack() is not none
+}
+
+// Returns the rack whose first available job has the lowest place.
+fn State.first_available_rack(self) -> Name? {
+  claim if result is none {
+    every name: Name {
+      if @racks.row(name) is some(rack) { rack.first_available() is none }
+    }
+  }
+
+  claim if result is some(first) {
+    @racks.row(first) is some(rack) and rack.first_available() is some(at) and every name: Name {
+      if @racks.row(name) is some(other) and other.first_available() is some(other_at) {
+        rack.jobs[at].place <= other.jobs[other_at].place
+      }
+    }
+  }
+
+  [name] = @racks.all_by(it => it.available).limit(1).keys() else return none
+  name
+}
 
 pub fn State.held_by(self, technician: Name) -> Assignment? {
+  claim if result is some(held) {
+    @jobs_in(held.rack).has(held.job) and is_held_by(held.job, technician)
+  } else {
+    @is_free(technician)
+  }
+
   (name, rack) = try @racks.find(it => it.holder, technician)
   job = rack.jobs.first_where(job => job.holder() == technician)
     else panic("the index lists this technician")
@@ -106,11 +136,31 @@ pub fn State.plan(edit self, rack_name: Name, items: [Item]) {
 // Offers the first available job in line. A technician who already holds a job gets that one again,
 // so a handheld that has lost a reply can simply ask once more.
 pub fn State.assign(edit self, technician: Name, now: Moment) -> Assignment? {
+  spec is_new_offer = (old self).is_free(technician) and not (old self).has_nothing_to_offer()
+
+  // A technician who is free gets the first job in the whole line that's safe to do.
+  claim if is_new_offer and (old self).is_valid() {
+    result is some(offer) and any at, job in (old self).jobs_in(offer.rack) {
+      is_safe_to_offer((old self).jobs_in(offer.rack), job)
+        and (old self).has_nothing_to_offer_before(job.place)
+        and @only_status_changed(old self, offer.rack, at)
+        and @jobs_in(offer.rack)[at] == offer.job
+        and offer.job.status == :offered(technician, now)
+    }
+  }
+
+  claim if not is_new_offer { identical(self, old self) }
+  claim if result is some(held) {
+    @jobs_in(held.rack).has(held.job) and is_held_by(held.job, technician)
+  } else {
+    @is_free(technician) and @has_nothing_to_offer()
+  }
+
   claim if (old self).is_valid() { @is_valid() }
 
   if @held_by(technician) is some(held) { return held }
 
-  [name] = @racks.all_by(it => it.available).limit(1).keys() else return none
+  name = try @first_available_rack()
   var rack = @racks.get(name) else panic("the index lists this rack")
   job = rack.offer_next(technician, now) else panic("the index says that a job is available")
   @racks.put(name, rack)
@@ -259,6 +309,26 @@ spec fn State.is_one_line(self) -> Bool {
             if other_rack != rack { other.place != one.place }
           }
         }
+    }
+  }
+}
+
+spec fn State.is_free(self, technician: Name) -> Bool {
+  every rack: Name {
+    every job in @jobs_in(rack) { not is_held_by(job, technician) }
+  }
+}
+
+spec fn State.has_nothing_to_offer(self) -> Bool {
+  every rack: Name {
+    every job in @jobs_in(rack) { not is_safe_to_offer(@jobs_in(rack), job) }
+  }
+}
+
+spec fn State.has_nothing_to_offer_before(self, place: Int) -> Bool {
+  every rack: Name {
+    every job in @jobs_in(rack) {
+      if job.place < place { not is_safe_to_offer(@jobs_in(rack), job) }
     }
   }
 }
