@@ -83,9 +83,9 @@ pub fn Rack.report(edit self, at: Size, technician: Name, report: Report) {
   // It's only mounted once it has been accepted.
   claim if @jobs[at].status is :mounted(_) { (old @jobs)[at].status is :accepted(_) | :mounted(_) }
 
-  // Its holder can always give it back, and it then waits in the same place.
+  // Its holder can always give it back, and it's then available in the same place.
   claim if is_held_by((old @jobs)[at], technician) and report is :give_back {
-    succeeds and @jobs[at].status is :waiting
+    succeeds and is_safe_to_offer(@jobs, @jobs[at])
   }
 
   @jobs[at].status = @jobs[at].status_after(technician, report)
@@ -96,8 +96,11 @@ pub fn Rack.oldest_offer(self) -> Moment? { @jobs.filter_map(job => job.offered_
 pub fn Rack.newest_offer(self) -> Moment? { @jobs.filter_map(job => job.offered_at()).max() }
 
 pub fn Rack.end_lapsed_offers(edit self, window: OfferWindow) {
-  // Each lapsed offer waits again in the same place, and every other job is left alone.
+  // Each lapsed offer is available again in the same place, and every other job is left alone.
   claim only_lapsed_offers_ended(old @jobs, @jobs, window)
+  claim every i, job in old @jobs {
+    if is_lapsed(job, window) { is_safe_to_offer(@jobs, @jobs[i]) }
+  }
 
   @jobs =
     @jobs.map(job => if job.has_lapsed(window) { Job { ..job, status: :waiting } } else { job })
@@ -108,7 +111,7 @@ pub fn Rack.recall(edit self, at: Size) {
   require at < @jobs.size
   claim succeeds == is_held((old @jobs)[at])
   claim if succeeds {
-    only_status_changed(old @jobs, @jobs, at) and @jobs[at].status is :waiting
+    only_status_changed(old @jobs, @jobs, at) and is_safe_to_offer(@jobs, @jobs[at])
   } else {
     @jobs == old @jobs
   }

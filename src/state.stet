@@ -282,7 +282,9 @@ spec fn State.jobs_in(self, rack_name: Name) -> [Job] {
   if @racks.row(rack_name) is some(rack) { rack.jobs } else { [] }
 }
 
-spec fn State.is_valid(self) -> Bool { @has_distinct_names() and @is_one_line() }
+spec fn State.is_valid(self) -> Bool {
+  @has_distinct_names() and @is_one_line() and @has_one_job_each()
+}
 
 pub proof fn new_state_is_valid() { claim State {}.is_valid() }
 
@@ -309,6 +311,19 @@ spec fn State.is_one_line(self) -> Bool {
             if other_rack != rack { other.place != one.place }
           }
         }
+    }
+  }
+}
+
+// No technician holds two jobs, whether in one rack or in two.
+spec fn State.has_one_job_each(self) -> Bool {
+  every technician: Name, rack: Name, other_rack: Name {
+    every i, one in @jobs_in(rack) {
+      every j, other in @jobs_in(other_rack) {
+        if is_held_by(one, technician) and is_held_by(other, technician) {
+          rack == other_rack and i == j
+        }
+      }
     }
   }
 }
