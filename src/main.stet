@@ -6,8 +6,19 @@ import server/listener
 import server/saved_state
 import ./crew { Crew }
 import ./dispatch { Dispatcher, Handhelds }
-import ./state { database }
+import ./state { database, State }
 import ./talk
+
+// There's no way round the claims on `respond`.
+claim never uses State.plan except [talk.respond]
+claim never uses State.remove except [talk.respond]
+claim never uses State.recall except [talk.respond]
+claim never uses State.report except [talk.respond]
+claim never uses State.assign except [talk.respond]
+
+// A job isn't reported on or handed out until the same change has ended the lapsed offers.
+claim before State.assign(_, _, _) inside Dispatcher.change { State.end_lapsed_offers called }
+claim before State.report(_, _, _, _, _) inside Dispatcher.change { State.end_lapsed_offers called }
 
 type AcceptTime = Duration where 1s <= it <= 24h, "has to be from 1s to 24h"
 

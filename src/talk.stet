@@ -2,10 +2,12 @@
 import error
 import net
 import server/listener
+import server/saved_state
 import ./crew { Crew, Member }
 import ./dispatch { Dispatcher }
 import ./protocol { Request }
 import ./refusal { Refusal }
+import ./state { State }
 
 // A handheld is silent for as long as a job takes, so once it has signed in it gets a whole shift.
 const member_idle_timeout = 12h
@@ -55,6 +57,31 @@ fn respond(
   member: Member,
   request: Request,
 ) -> Text {
+  // Only a lead plans, removes or recalls, and each change is the one that was asked for.
+  claim before State.plan(_, rack, items) {
+    member.is_lead and request is :plan(asked, planned) and asked == rack and planned == items
+  }
+
+  claim before State.remove(_, rack, item) { member.is_lead and request == :remove(rack, item) }
+  claim before State.recall(_, rack, item) { member.is_lead and request == :recall(rack, item) }
+
+  // A technician only ever acts in the name that they signed in with.
+  claim before State.report(_, rack, item, technician, report) {
+    technician == member.name and request == :report(rack, item, report)
+  }
+
+  claim before State.assign(_, technician, _) { technician == member.name and request is :next(_) }
+
+  // A request is only confirmed if its change was made, and the store has said that it's saved.
+  claim if succeeds {
+    saved_state.Database.change returned _ and saved_state.Database.change never failed
+  }
+
+  claim if succeeds and request is :plan(_, _) { State.plan returned _ }
+  claim if succeeds and request is :remove(_, _) { State.remove returned _ }
+  claim if succeeds and request is :recall(_, _) { State.recall returned _ }
+  claim if succeeds and request is :report(_, _, _) { State.report returned _ }
+
   if request.needs_lead() and not member.is_lead { fail Refusal.leads_only }
 
   match request {
