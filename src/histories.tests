@@ -2,7 +2,7 @@
 import concurrency_check { Call, Timing }
 import sim
 import tasks
-import server/scenarios { move_clock, set_disk_fault }
+import server/scenarios { move_clock, set_disk_fault, wait }
 import ./handheld { connect, crew_settings, send, technicians }
 import ./main
 import ./model { Model }
@@ -56,20 +56,50 @@ test "one request at a time, the server answers as the model does" {
   })
 }
 
+// ## Concurrent requests
+
 data Step { who: Text, request: Text }
 
-// Sends eight requests, at a pace that makes them overlap with other people's.
-fn record_calls(who: Str) -> List<Call<Step, Text>> {
+// The clock is one more caller. Its one request moves it on far enough to end every open offer.
+const time_passes = Step { who: "clock", request: "" }
+
+// Takes the step at a pace that makes it overlap with other people's.
+fn record(step: Step, gaps: [Duration] = [0s, 0s, 1ms, 100ms]) -> Call<Step, Text> {
+  concurrency_check.call(step, Timing { gaps }, _ => {
+    if step != time_passes { return send(step.who, step.request, 5s) }
+    move_clock(30s)
+    ""
+  })
+}
+
+fn fits(edit model: Model, call: Call<Step, Text>) -> Bool {
+  if call.request != time_passes {
+    return call.result == model.answer(call.request.who, call.request.request)
+  }
+
+  model.let_offers_lapse()
+  true
+}
+
+// Some order of the calls has to explain their replies, and what the racks hold afterwards.
+fn expect_some_order(start: Model, calls: [List<Call<Step, Text>>], racks: [Str]) {
+  listings = racks.map(rack => record(Step { who: "lee", request: "RACK {rack}" }))
+  history = concurrency_check.merge(calls + [listings])
+  expect history.all(call => call.result is not none)
+  expect concurrency_check.find_violation(start, history, fits) is none
+}
+
+// A slow disk keeps each change in flight while others arrive.
+fn maybe_slow_the_disk() {
+  if Sim.below(2) == 0 { set_disk_fault(:slow(30ms), optional: true) }
+}
+
+fn record_eight_requests(who: Str) -> List<Call<Step, Text>> {
   var calls = List<Call<Step, Text>>(), held: Text? = none
   for _ in 0..8 {
     var request = if who == "lee" { any_lead_request() } else { any_technician_request(held) }
     if request == "NEXT 0" { request = "NEXT {Sim.below(2)}" }
-    call = concurrency_check.call(
-      Step { who, request },
-      Timing { gaps: [0s, 0s, 1ms, 100ms] },
-      step => send(step.who, step.request, 5s),
-    )
-
+    call = record(Step { who, request })
     match (request.words().list(), (call.result else "").words().list()) {
       (_, ["OFFER" | "HELD", rack, item, ..]) => held = "{rack} {item}"
       (["MOUNTED" | "RETURN", ..], ["OK"]) | (_, ["ERR", "not_yours"]) => held = none
@@ -82,10 +112,9 @@ fn record_calls(who: Str) -> List<Call<Step, Text>> {
   calls
 }
 
-test "concurrent claims and completions match some sequential order" {
+test "concurrent claims, completions and lapses match some sequential order" (_seed: sim.Seed) {
   scenarios.run(main.main, settings: crew_settings(), () => {
-    people = ["lee", "ann", "bob", "cy"]
-    connect(people)
+    connect(["lee", "ann", "bob", "cy"])
     simulate(only: [], () => {
       var start = Model {}
       for _ in 0..8 {
@@ -93,15 +122,63 @@ test "concurrent claims and completions match some sequential order" {
         expect send("lee", plan) == start.answer("lee", plan)
       }
 
-      // A slow disk keeps each change in flight while others arrive.
-      if Sim.below(2) == 0 { set_disk_fault(:slow(30ms), optional: true) }
-      calls = concurrency_check.merge(tasks.map(people, who => record_calls(who)))
-      violation = concurrency_check.find_violation(
-        start,
-        calls,
-        (model, call) => call.result == model.answer(call.request.who, call.request.request),
+      maybe_slow_the_disk()
+      calls = tasks.map(["lee", "ann", "bob", "cy", "clock"], who => {
+        if who != "clock" { return record_eight_requests(who) }
+        List.filled_by(Sim.below(4), _ => record(time_passes, [15ms, 101ms, 160ms, 400ms]))
+      })
+
+      expect_some_order(start, calls, ["r0", "r1"])
+    })
+  })
+}
+
+// This one is short, so that it's run in many orders.
+test "an ACCEPT that races the end of its offer wins or loses cleanly" {
+  scenarios.run(main.main, settings: crew_settings(), () => {
+    connect(["lee", "ann", "bob"])
+    var start = Model {}
+    for (who, request) in [("lee", "PLAN r1 a 3-3 5"), ("ann", "NEXT 0")] {
+      expect send(who, request) == start.answer(who, request)
+    }
+
+    simulate(only: [], () => {
+      maybe_slow_the_disk()
+      correction = sim.one_of(["RACK r1", "RECALL r1 a", "REMOVE r1 a", "PLAN r1 heavy 1-1 9"])
+      steps = [
+        Step { who: "ann", request: "ACCEPT r1 a" },
+        time_passes,
+        Step { who: "bob", request: "NEXT 0" },
+        Step { who: "lee", request: correction },
+      ]
+      calls: List<List<Call<Step, Text>>> =
+        tasks.map(steps, step => [record(step, [0s, 0s, 1ms, 15ms])])
+      expect_some_order(start, calls, ["r1"])
+    })
+  })
+}
+
+test "as an offer runs out, either its holder accepts it or the next in line gets it" {
+  scenarios.run(main.main, settings: crew_settings() + ["--accept-within", "1s"], () => {
+    connect(["lee", "ann", "bob"])
+    expect send("lee", "PLAN r1 a 3-3 5") == "OK"
+    simulate(only: [], () => {
+      expect send("ann", "NEXT") == "OFFER r1 a 3-3 5"  // This returns 100 ms after the offer.
+      maybe_slow_the_disk()
+      (accepted, next) = tasks.all(
+        () => {
+          wait(880ms + 2ms * Sim.below(20))
+          send("ann", "ACCEPT r1 a")
+        },
+        () => send("bob", "NEXT 2", 5s),
       )
-      expect violation is none
+
+      // `stet test` reports an expect that no run reaches, so both outcomes are known to happen.
+      if accepted == "OK" {
+        expect next == "NONE" and send("lee", "RACK r1") == "OK 1\na 3-3 5 accepted ann"
+      } else {
+        expect accepted == "ERR not_yours" and next == "OFFER r1 a 3-3 5"
+      }
     })
   })
 }
