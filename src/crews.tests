@@ -1,6 +1,6 @@
 // Whole crews fill racks through the real server while their lead changes the plan. The rules are
 // checked at every step against what the technicians are doing on the floor.
-import sim { always }
+import sim { always, FaultKind }
 import tasks
 import server/scenarios { close, wait }
 import ./handheld { connect, crew_settings, reconnect, send, technicians, token_of }
@@ -285,7 +285,7 @@ fn run_crew(errands: [Errand], limit: Size) -> List<Errand> {
 fn expect_all_mounted() {
   expect Site.is_finished()
   reconnect(["lee"])
-  for rack in ["r1", "r2"] {
+  for rack in Set.of(Site.planned().map(job => job.rack)) {
     jobs = Site.planned().filter(job => job.rack == rack)
     listing = send("lee", "RACK {rack}")
     expect listing.starts_with("OK {jobs.size}\n")
@@ -293,15 +293,15 @@ fn expect_all_mounted() {
   }
 }
 
-fn with_site(scenario: fn()) {
+fn with_site(crew_size: Size, scenario: fn()) {
   scenarios.run(main.main, settings: crew_settings() + ["--accept-within", "2s"], () => {
-    connect(["lee", "ann", "bob", "cy", "di"])
+    connect(["lee"] + technicians[..crew_size].map(name => name[..]))
     scenario()
   })
 }
 
 test "a crew keeps its spacing and the weight order at every step, and finishes" (_seed: sim.Seed) {
-  with_site(() => {
+  with_site(4, () => {
     simulate(only: [], () => {
       plan_racks(5)
       add_any_chores()
@@ -312,21 +312,36 @@ test "a crew keeps its spacing and the weight order at every step, and finishes"
   })
 }
 
+fn kinds_other_than(kinds: [FaultKind]) -> List<FaultKind> {
+  FaultKind.all.filter(kind => not kinds.has(kind))
+}
+
 // A server that crashes stays down until `simulate` returns, and the crew then carries on from
 // where it was. If a confirmed change had been lost, a job would be refused or handed out again.
-test "it still does through crashes, power failures and a bad disk" {
-  with_site(() => {
+fn fill_racks_through(faults: [FaultKind]) {
+  with_site(3, () => {
     plan_racks(2)
-    errands = simulate(() => run_crew([:ask, :ask, :ask], 4))
+    errands = simulate(except: kinds_other_than(faults), () => run_crew([:ask, :ask, :ask], 4))
     _ = run_crew(errands, 200)
     expect_all_mounted()
   })
 }
 
-test "and when they come as the lead plans, removes and recalls" {
-  with_site(() => {
+// Three tests share the kinds of fault, since one alone runs out of steps before it has tried each.
+const crashes: List<FaultKind> = [:crash, :process_crash, :power_loss, :torn_power_loss]
+const disk_errors: List<FaultKind> = [:error, :disk_full, :cut_short]
+
+test "it still does through crashes and power failures" { fill_racks_through(crashes) }
+
+test "it still does through disk errors" { fill_racks_through(disk_errors) }
+
+test "it still does through delays, clock jumps and every other fault" {
+  fill_racks_through(kinds_other_than(crashes + disk_errors))
+}
+
+test "it still does if any fault comes as the lead plans, removes and recalls" {
+  with_site(2, () => {
     plan_rack("r1", [(9, 9, 1), (1, 2, 2)])
-    plan_rack("r2", [(1, 1, 1)])
 
     // Ann has walked away from the heavy item, and Bob gets it once it's recalled.
     heavy = Site.job_named("r1", "i1")

@@ -36,7 +36,7 @@ fn any_technician_request(job: Text?) -> Text {
   }
 }
 
-test "one request at a time, the server answers as the model does" {
+test "one request at a time, the server answers as the model does" (_seed: sim.Seed) {
   scenarios.run(main.main, settings: crew_settings(), () => {
     connect(["lee", "ann", "bob", "cy", "di"])
     simulate(only: [], () => {
