@@ -2,8 +2,8 @@
 import concurrency_check { Call, Timing }
 import sim
 import tasks
-import server/scenarios { move_clock, set_disk_fault, wait }
-import ./handheld { connect, crew_settings, send, technicians }
+import server/scenarios { move_clock, power_loss, set_disk_fault, start, wait }
+import ./handheld { connect, crew_settings, reconnect, send, technicians }
 import ./main
 import ./model { Model }
 
@@ -82,11 +82,11 @@ fn fits(edit model: Model, call: Call<Step, Text>) -> Bool {
 }
 
 // Some order of the calls has to explain their replies, and what the racks hold afterwards.
-fn expect_some_order(start: Model, calls: [List<Call<Step, Text>>], racks: [Str]) {
+fn expect_some_order(first: Model, calls: [List<Call<Step, Text>>], racks: [Str]) {
   listings = racks.map(rack => record(Step { who: "lee", request: "RACK {rack}" }))
   history = concurrency_check.merge(calls + [listings])
   expect history.all(call => call.result is not none)
-  expect concurrency_check.find_violation(start, history, fits) is none
+  expect concurrency_check.find_violation(first, history, fits) is none
 }
 
 // A slow disk keeps each change in flight while others arrive.
@@ -116,10 +116,10 @@ test "concurrent claims, completions and lapses match some sequential order" (_s
   scenarios.run(main.main, settings: crew_settings(), () => {
     connect(["lee", "ann", "bob", "cy"])
     simulate(only: [], () => {
-      var start = Model {}
+      var first = Model {}
       for _ in 0..8 {
         plan = any_plan()
-        expect send("lee", plan) == start.answer("lee", plan)
+        expect send("lee", plan) == first.answer("lee", plan)
       }
 
       maybe_slow_the_disk()
@@ -128,7 +128,7 @@ test "concurrent claims, completions and lapses match some sequential order" (_s
         List.filled_by(Sim.below(4), _ => record(time_passes, [15ms, 101ms, 160ms, 400ms]))
       })
 
-      expect_some_order(start, calls, ["r0", "r1"])
+      expect_some_order(first, calls, ["r0", "r1"])
     })
   })
 }
@@ -137,9 +137,9 @@ test "concurrent claims, completions and lapses match some sequential order" (_s
 test "an ACCEPT that races the end of its offer wins or loses cleanly" {
   scenarios.run(main.main, settings: crew_settings(), () => {
     connect(["lee", "ann", "bob"])
-    var start = Model {}
+    var first = Model {}
     for (who, request) in [("lee", "PLAN r1 a 3-3 5"), ("ann", "NEXT 0")] {
-      expect send(who, request) == start.answer(who, request)
+      expect send(who, request) == first.answer(who, request)
     }
 
     simulate(only: [], () => {
@@ -153,7 +153,7 @@ test "an ACCEPT that races the end of its offer wins or loses cleanly" {
       ]
       calls: List<List<Call<Step, Text>>> =
         tasks.map(steps, step => [record(step, [0s, 0s, 1ms, 15ms])])
-      expect_some_order(start, calls, ["r1"])
+      expect_some_order(first, calls, ["r1"])
     })
   })
 }
@@ -180,5 +180,51 @@ test "as an offer runs out, either its holder accepts it or the next in line get
         expect accepted == "ERR not_yours" and next == "OFFER r1 a 3-3 5"
       }
     })
+  })
+}
+
+// ## Faults
+
+// Every kind of change, once.
+const shift: List<Step> = [
+  Step { who: "lee", request: "PLAN r1 a 1-1 5" },
+  Step { who: "ann", request: "NEXT 0" },
+  Step { who: "ann", request: "RETURN r1 a" },
+  Step { who: "ann", request: "NEXT 0" },
+  Step { who: "lee", request: "RECALL r1 a" },
+  Step { who: "ann", request: "NEXT 0" },
+  Step { who: "ann", request: "ACCEPT r1 a" },
+  Step { who: "ann", request: "MOUNTED r1 a" },
+  Step { who: "lee", request: "REMOVE r1 a" },
+]
+
+// Takes the steps until one isn't confirmed. Returns each listing that the rack may then have.
+fn take_steps(steps: [Step]) -> List<Text> {
+  var model = Model {}
+  for step in steps {
+    before = model.answer("lee", "RACK r1")
+    expected = model.answer(step.who, step.request)
+    reply = send(step.who, step.request, 10s)
+    if reply == expected { continue }
+
+    // If the connection was reset, `send` has opened a new one, which isn't signed in.
+    expect Sim.has_faults()
+    if reply is "ERR not_saved" | "ERR not_signed_in" { return [before] }
+    expect reply is "" | "ERR maybe_saved"
+    return [before, model.answer("lee", "RACK r1")]
+  }
+
+  [model.answer("lee", "RACK r1")]
+}
+
+// Offers last a day here and the clock doesn't jump, so none lapses and the answer is exact.
+test "whatever fails, a confirmed change is kept, and one that's not_saved isn't made" {
+  scenarios.run(main.main, settings: crew_settings() + ["--accept-within", "24h"], () => {
+    connect(["lee", "ann"])
+    listings = simulate(except: [:clock_jump], () => take_steps(shift))
+    power_loss()
+    start([])
+    reconnect(["lee"])
+    expect listings.has(send("lee", "RACK r1"))
   })
 }
