@@ -1,7 +1,9 @@
 // Scenes for each command. They run the real main on a simulated network, disk and clock.
+import sim
 import tasks
 import server/scenarios {
-  checkpoint, close, move_clock, power_loss, send_sigterm, set_disk_fault, start, wait, write_bytes,
+  checkpoint, close, count_writes_containing, move_clock, run_command, power_loss, send_sigterm,
+  set_disk_fault, start, wait, write_bytes,
 }
 import ./handheld { connect, crew_settings, receive, reconnect, send, token_of }
 
@@ -30,6 +32,40 @@ test "only a lead can plan, remove or recall" {
   with_server(() => {
     expect send("ann", each("PLAN r1 ups 1-2 5", "REMOVE r1 ups", "RECALL r1 ups"))
       == "ERR leads_only"
+  })
+}
+
+test "a token is never logged, saved or sent back, whether it's right or mistyped" {
+  with_server(() => {
+    since = checkpoint()
+    token = token_of("di")
+    replies = [
+      send("typo", "HELLO {token}x"),
+      send("bare", token),
+      send("di", "HELLO {token}"),
+      send("lee", "PLAN r1 saved-item 1-1 5"),
+      send("di", "NEXT"),
+      send("di", "HELLO {token}"),
+    ]
+
+    expect replies == [
+      "ERR not_signed_in",
+      "ERR not_signed_in",
+      "OK di",
+      "OK",
+      "OFFER r1 saved-item 1-1 5",
+      "ERR unknown_command",
+    ]
+    expect since.places_reached(token) == []
+    expect count_writes_containing("saved-item") > 0 and count_writes_containing(token) == 0
+  })
+}
+
+test "the server doesn't start with a name that it can't send, or a lead who has no token" {
+  (name, problem) = each(("x".repeat(65), "a name in TOKENS"), ("ann", "each --lead"))
+  scenarios.run(main, autostart: false, settings: ["TOKENS={name}:{token_of("ann")}"], () => {
+    ended = run_command("--listen 127.0.0.1:8090 --lead lee")
+    expect ended.exit_code == 2 and ended.stderr.contains(problem)
   })
 }
 
@@ -230,6 +266,29 @@ test "waiting handhelds are served in the order that they asked, as jobs become 
   })
 }
 
+test "a newcomer who asks just as jobs are freed doesn't pass those who are waiting" {
+  with_server(() => {
+    expect send("lee", "PLAN r1 big 1-9 5 a 1-1 5 b 9-9 5") == "OK"
+    expect send("lee", "NEXT\nACCEPT r1 big") == "OFFER r1 big 1-9 5\nOK"
+    for name in ["bob", "ann"] { expect send(name, "NEXT", 100ms) == "" }
+
+    replies = simulate(only: [], () => {
+      if Sim.below(2) == 0 { set_disk_fault(:slow(30ms)) }
+      tasks.all(
+        () => send("lee", "MOUNTED r1 big"),
+        () => {
+          wait(sim.one_of([0s, 1ms, 15ms, 45ms, 75ms]))
+          send("cy", "NEXT {Sim.below(2)}", 3s)
+        },
+      )
+    })
+
+    expect replies == ("OK", "NONE")
+    expect receive("bob") == "OFFER r1 a 1-1 5"
+    expect receive("ann") == "OFFER r1 b 9-9 5"
+  })
+}
+
 test "a wait ends when its time is up, and otherwise outlasts the idle timeout" {
   with_server(() => {
     expect send("ann", "NEXT 5") == ""
@@ -243,6 +302,15 @@ test "a wait ends when its time is up, and otherwise outlasts the idle timeout" 
     expect send("lee", "PLAN r1 a 1-1 5 b 9-9 5") == "OK"
     expect receive("bob") == "OFFER r1 a 1-1 5"
     expect receive("cy") == "OFFER r1 b 9-9 5"
+  })
+}
+
+test "a connection that isn't waiting is closed after 12 hours of silence, and no sooner" {
+  with_server(() => {
+    wait(12h - 1m, jumps: 10)
+    expect send("ann", "NEXT 0") == "NONE"
+    wait(2m)
+    expect write_bytes("bob", "", 100ms).is_closed()
   })
 }
 
