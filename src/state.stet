@@ -35,12 +35,7 @@ fn add_holders(edit index: store.Index<Name>, jobs: [Job]) {
     index.has(name) == ((old index).has(name) or any job in jobs { is_held_by(job, name) })
   }
 
-  for done, job in jobs {
-    invariant every name: Name {
-      index.has(name)
-        == ((old index).has(name) or any each in jobs[..done] { is_held_by(each, name) })
-    }
-
+  for job in jobs {
     // The store refuses any change that would give a technician jobs in two racks.
     if job.holder() is some(technician) { index.add_unique(technician) }
   }
