@@ -222,9 +222,16 @@ test "whatever fails, a confirmed change is kept, and one that's not_saved isn't
   scenarios.run(main.main, settings: crew_settings() + ["--accept-within", "24h"], () => {
     connect(["lee", "ann"])
     listings = simulate(except: [:clock_jump], () => take_steps(shift))
+
+    // A plain restart shows a change that was written but never synced, and a power loss hides it.
+    start([])
+    reconnect(["lee"])
+    listing = send("lee", "RACK r1")
+    expect listings.has(listing)
+
     power_loss()
     start([])
     reconnect(["lee"])
-    expect listings.has(send("lee", "RACK r1"))
+    expect send("lee", "RACK r1") == listing
   })
 }

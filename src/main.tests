@@ -103,6 +103,14 @@ test "a change that can't be saved isn't confirmed" {
   })
 }
 
+test "a change whose sync fails is neither confirmed nor said to be lost" {
+  with_server(() => {
+    set_disk_fault(:error)
+    expect send("lee", "PLAN r1 ups 1-2 30000") == "ERR maybe_saved"
+    set_disk_fault(:ok)
+  })
+}
+
 test "a line that's too long or isn't a command closes the connection" {
   with_server(() => {
     (line, error) = each(("HELP", "unknown_command"), ("x".repeat(20_001), "line_too_long"))
