@@ -49,10 +49,11 @@ pub type State {
 pub State is store.Tables
 
 pub State is saved_state.Stored {
-  // Every change that the server makes has to prove this, so it's true of all that's ever saved.
+  // Every change that the server makes has to prove these, so they hold for all that's ever saved.
   // As claims on Rack, the names and places would be tested at each save, which is much slower.
   fn rules(before: State, after: State, edit _tx: saved_state.Tx) {
     proved require if before.is_valid() { after.is_valid() }
+    proved require after.keeps_places(before)
   }
 }
 
@@ -318,6 +319,19 @@ spec fn State.has_one_job_each(self) -> Bool {
         if is_held_by(one, technician) and is_held_by(other, technician) {
           rack == other_rack and i == j
         }
+      }
+    }
+  }
+}
+
+// A job that was already in its rack keeps its item and place. Any other joins the end of the line.
+spec fn State.keeps_places(self, before: State) -> Bool {
+  every rack: Name {
+    every job in @jobs_in(rack) {
+      if any was in before.jobs_in(rack) { was.item.name == job.item.name } {
+        any was in before.jobs_in(rack) { was.item == job.item and was.place == job.place }
+      } else {
+        job.place >= before.next_place
       }
     }
   }
