@@ -57,25 +57,53 @@ These are for leads only, and reply `OK`:
 A refused request gets `ERR reason` and changes nothing. src/refusal.stet lists the reasons. Accepting
 an offer too late gets `ERR not_yours`. If the disk fails or memory is full, the reply is
 `ERR not_saved` or `ERR maybe_saved`. After those, or a lost connection, a technician can send the
-same request again. The server closes the connection after a failed sign-in, an unknown command,
+same request again. A lead should check `RACK` before repeating a `RECALL`, which would take the job
+from its next holder. The server closes the connection after a failed sign-in, an unknown command,
 `ERR line_too_long` (over 20,000 bytes) or `ERR server_full`.
 
 ## What's proved
-These are claims about any one rack, in src/rack.stet:
+Of every state that's saved, whichever change made it (src/rack.stet, and `rules` in src/state.stet):
 - No job is offered or accepted while a heavier item below it is unmounted.
-- There's always a free unit between two jobs in progress.
-- An offer is for the rack's first job that's waiting and safe, and is made whenever there is one.
-- Only its holder's report can change a job, and a report mounts it only after it was accepted.
-- A job that's given back, recalled or found to have lapsed waits again in the same place.
+- There's always a free unit between two jobs in progress in a rack.
+- A technician holds at most one job, in all the racks.
+- No two items in a rack have the same name, and no two jobs have the same place in line. A new job
+  goes behind all earlier ones, and no job ever changes its place.
 - A rack never gets stuck: if nobody holds a job in it and any is waiting, one can be offered.
 
+Of each change (src/state.stet and src/rack.stet):
+- A technician who has no job is offered the first one in the whole line that's safe, whenever there
+  is one. One who has a job gets that one again.
+- A report, a recall or a removal changes the item that it names, and nothing else in any rack.
+- `ACCEPT` and `RETURN` work for the job's holder and nobody else, and `MOUNTED` only for the
+  technician who accepted it. The job is then accepted or mounted in their name, or is waiting.
+- A recall works just if the job is in progress, and a removal just if it isn't.
+- A plan adds all of its items in order, or none. It's refused just if a name is repeated, the rack
+  would have over 200 items, or an item would go under a lighter one that's in progress.
+- Given the time that an offer stays open, every lapsed offer is ended, and no other job is touched.
+- A job that's given back, recalled or found to have lapsed is at once safe to offer again.
+
+Of each request, once it has been parsed (src/talk.stet and src/main.stet):
+- Only a lead's request plans, removes or recalls. A report or an offer is in the name of whoever
+  signed in, and a change gets the rack and items that the request gave.
+- Lapsed offers are ended before any report or offer, in the same change.
+- A request isn't confirmed unless the store has said that its change was saved.
+
+The proofs take the store's word for its tables, indexes and saving, and assume that the data was
+written by this server. They're about calls that return, and don't rule out a panic. At run time, the
+store also checks the weight order and the spacing whenever it saves or reads a rack, and that nobody
+holds jobs in two racks.
+
 ## What's only tested
-The order of jobs across racks, the order of waiting handhelds, that a technician holds one job at a
-time, the timing of offers, sign-in, the protocol's text, and that confirmed changes survive a crash.
+The order of waiting handhelds and that they're woken, how long an offer stays open, who a token
+signs in and that it stays secret, the text of requests and replies, and that confirmed changes
+survive a crash.
 - src/main.tests has examples of each command, on a simulated network, disk and clock.
-- src/histories.tests compares sequential and concurrent requests with a plain model.
-- src/crews.tests checks spacing and weight order at every step of simulated crews, with crashes,
-  power failures and disk faults.
+- src/histories.tests compares the server with a plain model: one request at a time, concurrent
+  requests while offers lapse, and each kind of change while something fails.
+- src/crews.tests checks spacing and weight order at every step of simulated crews, whose lead plans,
+  recalls and removes as they work. `stet test --thorough` tries each single crash, power failure and
+  disk fault in the part of a shift that has faults. The three longest tests each have the steps for
+  about half of the usual 200 random runs.
 - test/run.stet has 300 technicians fill ten 200-item racks on the built server.
 
 ## The code
