@@ -8,8 +8,8 @@
   one is in progress. It's accepted if the lighter one is already mounted.
 - **What if a handheld goes silent after it accepts?** The technician may still be holding the gear,
   so the job stays theirs until they report on it or a lead recalls it.
-- **Should `RECALL` name the holder?** It doesn't, so one that's repeated after a lost reply takes the
-  job from whoever has it by then, who isn't told. For now the lead has to check `RACK` first.
+- **Should `RECALL` name the holder?** It doesn't, so one that's repeated after a lost reply takes
+  the job from whoever has it by then, who isn't told. For now the lead has to check `RACK` first.
 - **How long is "in time"?** 30 seconds, unless the operator sets another time.
 
 ## Rules that must always hold

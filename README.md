@@ -89,9 +89,9 @@ Of each request, once it has been parsed (src/talk.stet and src/main.stet):
 - A request isn't confirmed unless the store has said that its change was saved.
 
 The proofs take the store's word for its tables, indexes and saving, and assume that the data was
-written by this server. They're about calls that return, and don't rule out a panic. At run time, the
-store also checks the weight order and the spacing whenever it saves or reads a rack, and that nobody
-holds jobs in two racks.
+written by this server. They're about calls that return, and don't rule out a panic. At run time,
+the store also checks the weight order and the spacing whenever it saves a rack or loads one, and
+that nobody holds jobs in two racks.
 
 ## What's only tested
 The order of waiting handhelds and that they're woken, how long an offer stays open, who a token
@@ -100,10 +100,10 @@ survive a crash.
 - src/main.tests has examples of each command, on a simulated network, disk and clock.
 - src/histories.tests compares the server with a plain model: one request at a time, concurrent
   requests while offers lapse, and each kind of change while something fails.
-- src/crews.tests checks spacing and weight order at every step of simulated crews, whose lead plans,
-  recalls and removes as they work. `stet test --thorough` tries each single crash, power failure and
-  disk fault in the part of a shift that has faults. The three longest tests each have the steps for
-  about half of the usual 200 random runs.
+- src/crews.tests checks spacing and weight order at every step of simulated crews, whose lead
+  plans, recalls and removes as they work. `stet test --thorough` tries each single crash, power
+  failure and disk fault in the part of a shift that has faults. The three longest tests each have
+  the steps for about half of the usual 200 random runs.
 - test/run.stet has 300 technicians fill ten 200-item racks on the built server.
 
 ## The code
