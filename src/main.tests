@@ -341,6 +341,19 @@ test "a technician who waits on two connections gets one job" {
   })
 }
 
+// A handheld that has lost its signal sends nothing, so its old connection is still in line.
+test "a handheld that has connected again hears of its offer, and holds nobody up twice" {
+  with_server(() => {
+    expect send("ann", "NEXT") == ""
+    expect send("again", "HELLO {token_of("ann")}\nNEXT") == "OK ann"
+    expect send("bob", "NEXT") == ""
+
+    expect send("lee", "PLAN r1 a 1-1 5") == "OK"
+    expect receive("again") == "OFFER r1 a 1-1 5"
+    expect receive("bob", 31s) == "OFFER r1 a 1-1 5"
+  })
+}
+
 test "of three who ask at once for two touching jobs, one gets a job" {
   with_server(() => {
     expect send("lee", "PLAN r1 a 1-1 5 b 2-2 5") == "OK"
