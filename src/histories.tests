@@ -2,8 +2,8 @@
 import concurrency_check { Call, Timing }
 import sim
 import tasks
-import server/scenarios { move_clock, power_loss, set_disk_fault, start, wait }
-import ./handheld { connect, crew_settings, reconnect, send, technicians }
+import server/scenarios { close, move_clock, power_loss, set_disk_fault, start, wait }
+import ./handheld { connect, crew_settings, receive, reconnect, send, technicians, token_of }
 import ./main
 import ./model { Model }
 
@@ -51,6 +51,68 @@ test "one request at a time, the server answers as the model does" (_seed: sim.S
         held = model.held_by(who).map(job => "{job.rack} {job.item}")
         request = if who == "lee" { any_lead_request() } else { any_technician_request(held) }
         expect send(who, request) == model.answer(who, request)
+      }
+    })
+  })
+}
+
+// ## Waiting in line
+
+// One of a technician's connections.
+data Handheld { connection: Text, who: Text }
+
+fn Handheld.sign_in(self) {
+  expect send(@connection, "HELLO {token_of(@who)}") == "OK {@who}"
+}
+
+// Each handheld in turn has to have heard whatever it would be told if it asked now, unless that's
+// NONE. Returns those that are still waiting.
+fn expect_line_served(edit model: Model, line: [Handheld]) -> List<Handheld> {
+  var waiting = List<Handheld>()
+  for handheld in line {
+    expected = model.answer(handheld.who, "NEXT 0")
+    if expected == "NONE" { waiting.push(handheld) }
+    expect receive(handheld.connection) == (if expected == "NONE" { "" } else { expected })
+  }
+
+  waiting
+}
+
+test "no handheld waits while the model has a job for its technician" (_seed: sim.Seed) {
+  scenarios.run(main.main, settings: crew_settings() + ["--accept-within", "1h"], () => {
+    connect(["lee"])
+    simulate(only: [], () => {
+      handhelds =
+        List.filled_by(6, i => Handheld { connection: "h{i}", who: sim.one_of(technicians) })
+      for handheld in handhelds { handheld.sign_in() }
+
+      var model = Model {}, line = List<Handheld>()
+      for _ in 0..60 {
+        handheld = sim.one_of(handhelds)
+        if Sim.below(15) == 0 {
+          move_clock(1h)
+          wait(250ms)
+          model.let_offers_lapse()
+        } else if Sim.below(4) == 0 {
+          request = any_lead_request()
+          expect send("lee", request) == model.answer("lee", request)
+        } else if not line.has(handheld) {
+          held = model.held_by(handheld.who).map(job => "{job.rack} {job.item}")
+          request = any_technician_request(held)
+          expected = model.answer(handheld.who, request)
+          if expected == "NONE" {
+            expect send(handheld.connection, "NEXT", 100ms) == ""
+            line.push(handheld)
+          } else {
+            expect send(handheld.connection, request) == expected
+          }
+        } else if Sim.below(4) == 0 {
+          close(handheld.connection)
+          handheld.sign_in()
+          line.retain(other => other != handheld)
+        }
+
+        line = expect_line_served(edit model, line)
       }
     })
   })
