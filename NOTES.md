@@ -27,7 +27,8 @@ A job is *in progress* from the moment it's offered until it's mounted or back i
   place, and doesn't hold back its neighbors.
 - Items of equal weight don't wait for each other, and nor do two that start at the same unit,
   except that they can't be worked at once.
-- A technician holds one job at a time, however many connections they have. A lead can take jobs too.
+- A technician holds one job at a time, however many connections they have. All of those that are
+  waiting are told of it, and leave the line. A lead can take jobs too.
 - A job that's given back may be offered to the same technician again, if they're next in line.
 - A handheld that disconnects, or closes its sending side, loses its place in line. An offer that it
   already has stays open until it lapses, even across a restart. Asking again doesn't extend it.

@@ -10,8 +10,9 @@ import ./state { Assignment, database, State }
 
 const sweep_interval = 250ms
 
-// Any technician can do any job, so they all wait under one key.
-const any_job = "job"
+// A handheld waits under two keys. All of them share this one, since anyone can do any job. The
+// other is its technician's name, for a job that they get on another connection.
+const any_job = "any job"  // No name has a space.
 
 // The line isn't saved, since a restart closes every connection that's in it.
 pub shared port Handhelds = Line { answer, wake }
@@ -19,16 +20,21 @@ pub type Line { waiting: waiters.Waiters = waiters.Waiters.new() }
 
 pub fn Line.new() -> Line { Line {} }
 
-fn Line.answer(edit self, query: waiters.Query, turns: Size) -> waiters.Reply {
-  @waiting.answer(query, _ => turns)
+fn Line.answer(edit self, query: waiters.Query, for_anyone: Size, own: Size) -> waiters.Reply {
+  @waiting.answer(query, key => if key == any_job.bytes { for_anyone } else { own })
 }
 
-fn Line.wake(edit self, turns: Size) { @waiting.wake(any_job, turns) }
+fn Line.wake(edit self, key: Str, turns: Size) { @waiting.wake(key, turns) }
 
 // How many waiting handhelds may try for a job now. It's never more than one, because taking a job
 // can block its neighbors, and whoever has waited longest has to get the first.
 fn turns() -> Size {
   if database.state().has_available_job() { 1 } else { 0 }
+}
+
+// A technician's handhelds are told of the job that they hold one after another.
+fn own_turns(technician: Name) -> Size {
+  if database.state().holds_job(technician) { 1 } else { 0 }
 }
 
 pub data Dispatcher { accept_within: Duration }
@@ -48,7 +54,7 @@ pub fn Dispatcher.change<T: Copy + Owned, E: Copy + Owned>(
     apply(edit state, tx.now)
   })
 
-  Handhelds.wake(turns())
+  Handhelds.wake(any_job, turns())
   result
 }
 
@@ -75,11 +81,11 @@ pub fn Dispatcher.next_job(
 
   turn = try waiters.wait_in_queue(
     edit connection,
-    [any_job],
+    [any_job, technician],
     timeout,
-    waiters.WaitOptions {},
-    query => Handhelds.answer(query, turns()),
-    _ => @take_turn(technician),
+    waiters.WaitOptions { max_keys: 2 },
+    query => Handhelds.answer(query, turns(), own_turns(technician)),
+    key => @take_turn(technician, key == any_job.bytes),
   )
   match turn {
     :assigned(assignment) => assignment
@@ -87,10 +93,14 @@ pub fn Dispatcher.next_job(
   }
 }
 
-fn Dispatcher.take_turn(self, technician: Name) -> Turn? {
-  assignment = @change((state, now) => state.assign(technician, now)) catch failure {
+// Only the first in line may take a new job. Any other can just be told of one that it holds.
+fn Dispatcher.take_turn(self, technician: Name, is_first_in_line: Bool) -> Turn? {
+  assignment = @change((state, now) => {
+    if is_first_in_line { state.assign(technician, now) } else { state.held_by(technician) }
+  }) catch failure {
     return :failed(failure)
   }
 
+  Handhelds.wake(technician, own_turns(technician))
   :assigned(try assignment)
 }

@@ -354,6 +354,20 @@ test "a handheld that has connected again hears of its offer, and holds nobody u
   })
 }
 
+test "a job that's given straight back doesn't let a second connection pass the line" {
+  with_server(() => {
+    expect send("ann", "NEXT\nRETURN r1 a") == ""
+    expect send("bob", "NEXT") == ""
+    expect send("again", "HELLO {token_of("ann")}\nNEXT") == "OK ann"
+
+    simulate(only: [], () => {
+      if Sim.below(2) == 0 { set_disk_fault(:slow(30ms)) }
+      expect send("lee", "PLAN r1 a 1-1 5") == "OK"
+      expect receive("bob", 1s) == "OFFER r1 a 1-1 5"
+    })
+  })
+}
+
 test "of three who ask at once for two touching jobs, one gets a job" {
   with_server(() => {
     expect send("lee", "PLAN r1 a 1-1 5 b 2-2 5") == "OK"

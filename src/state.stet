@@ -91,6 +91,12 @@ fn State.first_available_rack(self) -> Name? {
   name
 }
 
+pub fn State.holds_job(self, technician: Name) -> Bool {
+  claim result == not @is_free(technician)
+
+  @racks.find(it => it.holder, technician) is not none
+}
+
 pub fn State.held_by(self, technician: Name) -> Assignment? {
   claim if result is some(held) {
     @jobs_in(held.rack).has(held.job) and is_held_by(held.job, technician)
