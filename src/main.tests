@@ -484,6 +484,22 @@ test "a lead can recall an abandoned job, which goes to the next handheld in lin
   })
 }
 
+test "a recall that's late or repeated leaves the job with its next holder" {
+  with_server(() => {
+    expect send("lee", "PLAN r1 a 1-1 5") == "OK"
+    expect send("ann", "NEXT\nACCEPT r1 a") == "OFFER r1 a 1-1 5\nOK"
+    expect send("lee", "RACK r1") == "OK 1\na 1-1 5 accepted ann"
+
+    (who, request) = each(("ann", "RETURN r1 a"), ("lee", "RECALL r1 a"))
+    expect send(who, request) == "OK"
+    expect send("bob", "NEXT\nACCEPT r1 a") == "OFFER r1 a 1-1 5\nOK"
+
+    _ = send("lee", "RECALL r1 a")
+    expect send("cy", "NEXT 0") == "NONE"
+    expect send("bob", "MOUNTED r1 a") == "OK"
+  })
+}
+
 test "a lead can remove an item that nobody holds, which frees those above it" {
   with_server(() => {
     expect send("lee", "PLAN r1 switch 9-9 4000 ups 1-2 30000") == "OK"
