@@ -226,14 +226,15 @@ fn do_chore(chore: Chore) -> Bool {
       if reply == "ERR in_progress" { Site.add_to_plan(job) } else { Site.add_to_removed(job) }
     }
     :recall(technician, job) => {
-      // An earlier try may have worked, and a second RECALL would take the job from its next
-      // holder.
-      listing = request("lee", "RACK {job.rack}") else return false
-      if listing.lines().has("{job.text()} accepted {technician}") {
-        reply = request("lee", "RECALL {job.rack} {job.item}") else return false
-        expect reply == "OK"
-      } else {
-        expect Sim.has_faults()
+      line = "RECALL {job.rack} {job.item}"
+      reply = request("lee", line) else return false
+      expect reply == "OK" or Sim.has_faults()  // After a fault, an earlier try may have worked.
+
+      // The lead sometimes misses the reply and asks again, when the job may be someone else's.
+      if Sim.below(2) == 1 {
+        wait(500ms * Sim.below(4))
+        repeated = request("lee", line) else return false
+        expect repeated.starts_with("ERR ")
       }
     }
   }
