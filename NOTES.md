@@ -8,8 +8,6 @@
   one is in progress. It's accepted if the lighter one is already mounted.
 - **What if a handheld goes silent after it accepts?** The technician may still be holding the gear,
   so the job stays theirs until they report on it or a lead recalls it.
-- **Should `RECALL` name the holder?** It doesn't, so one that's repeated after a lost reply takes
-  the job from whoever has it by then, who isn't told. For now the lead has to check `RACK` first.
 - **How long is "in time"?** 30 seconds, unless the operator sets another time.
 
 ## Rules that must always hold
@@ -18,6 +16,7 @@ A job is *in progress* from the moment it's offered until it's mounted or back i
 1. I'm never handed a job while a heavier item below it in that rack is still unmounted.
 2. Nobody has a job in progress whose span overlaps or touches mine in the same rack.
 3. A job that I hold is nobody else's, and no other technician can accept, finish or return it.
+   A lead can take it from me only by naming me.
 4. A job that's given back, or not accepted in time, is available again in its original place in line.
 5. I don't wait while there's a job that I could safely do, unless someone has waited longer.
 6. What the server has confirmed is still so after a crash or a power failure.

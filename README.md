@@ -51,14 +51,13 @@ These are for leads only, and reply `OK`:
 | Request | What it does |
 |-|-|
 | `PLAN rack item span weight …` | Adds all of the items to the rack and to the end of the line, or none of them. Send a rack's whole list in one line, or a light item may go out before the server knows of a heavy one under it. A rack holds 200 items. |
-| `RECALL rack item` | Takes a job from its holder and puts it back in line. The holder isn't told, so check that they've stopped. |
+| `RECALL rack item technician` | Takes a job from that technician and puts it back in line, or gets `ERR not_theirs` if someone else has it by now. The technician isn't told, so check that they've stopped. |
 | `REMOVE rack item` | Forgets an item that nobody holds, whether it's waiting or mounted. |
 
 A refused request gets `ERR reason` and changes nothing. src/refusal.stet lists the reasons. Accepting
 an offer too late gets `ERR not_yours`. If the disk fails or memory is full, the reply is
-`ERR not_saved` or `ERR maybe_saved`. After those, or a lost connection, a technician can send the
-same request again. A lead should check `RACK` before repeating a `RECALL`, which would take the job
-from its next holder. The server closes the connection after a failed sign-in, an unknown command,
+`ERR not_saved` or `ERR maybe_saved`. After those, or a lost connection, you can send the same
+request again. The server closes the connection after a failed sign-in, an unknown command,
 `ERR line_too_long` (over 20,000 bytes) or `ERR server_full`.
 
 ## What's proved
@@ -76,7 +75,8 @@ Of each change (src/state.stet and src/rack.stet):
 - A report, a recall or a removal changes the item that it names, and nothing else in any rack.
 - `ACCEPT` and `RETURN` work for the job's holder and nobody else, and `MOUNTED` only for the
   technician who accepted it. The job is then accepted or mounted in their name, or is waiting.
-- A recall works just if the job is in progress, and a removal just if it isn't.
+- A recall works just if the technician that it names holds the job, and nobody else loses theirs.
+  A removal works just if nobody holds the job.
 - A plan adds all of its items in order, or none. It's refused just if a name is repeated, the rack
   would have over 200 items, or an item would go under a lighter one that's in progress.
 - Given the time that an offer stays open, every lapsed offer is ended, and no other job is touched.
@@ -84,7 +84,7 @@ Of each change (src/state.stet and src/rack.stet):
 
 Of each request, once it has been parsed (src/talk.stet and src/main.stet):
 - Only a lead's request plans, removes or recalls. A report or an offer is in the name of whoever
-  signed in, and a change gets the rack and items that the request gave.
+  signed in, and a change gets the rack, items and holder that the request gave.
 - Lapsed offers are ended before any report or offer, in the same change.
 - A request isn't confirmed unless the store has said that its change was saved.
 

@@ -210,6 +210,8 @@ fn work_on(who: Str, job: Entry) -> Errand {
 
 // ## The lead
 
+fn is_already_recalled(reply: Str) -> Bool { reply is "ERR not_in_progress" | "ERR not_theirs" }
+
 // Returns false if the server didn't answer, and the chore has to be tried again.
 fn do_chore(chore: Chore) -> Bool {
   match chore {
@@ -226,15 +228,17 @@ fn do_chore(chore: Chore) -> Bool {
       if reply == "ERR in_progress" { Site.add_to_plan(job) } else { Site.add_to_removed(job) }
     }
     :recall(technician, job) => {
-      line = "RECALL {job.rack} {job.item}"
+      line = "RECALL {job.rack} {job.item} {technician}"
       reply = request("lee", line) else return false
-      expect reply == "OK" or Sim.has_faults()  // After a fault, an earlier try may have worked.
+
+      // After a fault, an earlier try may have worked.
+      expect reply == "OK" or (Sim.has_faults() and is_already_recalled(reply))
 
       // The lead sometimes misses the reply and asks again, when the job may be someone else's.
       if Sim.below(2) == 1 {
         wait(500ms * Sim.below(4))
         repeated = request("lee", line) else return false
-        expect repeated.starts_with("ERR ")
+        expect is_already_recalled(repeated)
       }
     }
   }

@@ -7,7 +7,7 @@ import ./handheld { connect, crew_settings, receive, reconnect, send, technician
 import ./main
 import ./model { Model }
 
-with scenarios
+with scenarios, Offers = OfferLog {}
 
 // Few racks, names, units and weights, so that jobs often collide, tie or wait for each other.
 fn any_job() -> Text { "r{Sim.below(2)} i{Sim.below(5)}" }
@@ -17,10 +17,25 @@ fn any_plan() -> Text {
   "PLAN {any_job()} {bottom}-{bottom + Sim.below(3)} {1 + Sim.below(3)}"
 }
 
+// The offers that technicians have had, each as "rack item technician". Some are long over.
+shared port Offers = OfferLog { note, latest }
+type OfferLog { offers: List<Text> = [] }
+
+fn OfferLog.note(edit self, who: Str, reply: Str) {
+  if reply.words().list() is ["OFFER", rack, item, ..] { @offers.push("{rack} {item} {who}") }
+}
+
+fn OfferLog.latest(self) -> List<Text> { @offers.last_items(3) }
+
+// Usually takes back a recent offer, and sometimes names any job and technician.
+fn any_recall() -> Text {
+  "RECALL {sim.one_of(Offers.latest() + ["{any_job()} {sim.one_of(technicians)}"])}"
+}
+
 fn any_lead_request() -> Text {
   match Sim.below(6) {
     0 => "REMOVE {any_job()}"
-    1 => "RECALL {any_job()}"
+    1 => any_recall()
     2 => "RACK r{Sim.below(2)}"
     else => any_plan()
   }
@@ -50,7 +65,9 @@ test "one request at a time, the server answers as the model does" (_seed: sim.S
         who: Text = if step < 8 or Sim.below(4) == 0 { "lee" } else { sim.one_of(technicians) }
         held = model.held_by(who).map(job => "{job.rack} {job.item}")
         request = if who == "lee" { any_lead_request() } else { any_technician_request(held) }
-        expect send(who, request) == model.answer(who, request)
+        reply = send(who, request)
+        expect reply == model.answer(who, request)
+        Offers.note(who, reply)
       }
     })
   })
@@ -71,6 +88,7 @@ fn expect_line_served(edit model: Model, line: [Handheld]) -> List<Handheld> {
   var waiting = List<Handheld>()
   for handheld in line {
     expected = model.answer(handheld.who, "NEXT 0")
+    Offers.note(handheld.who, expected)
     if expected == "NONE" { waiting.push(handheld) }
     expect receive(handheld.connection) == (if expected == "NONE" { "" } else { expected })
   }
@@ -100,6 +118,7 @@ test "no handheld waits while the model has a job for its technician" (_seed: si
           held = model.held_by(handheld.who).map(job => "{job.rack} {job.item}")
           request = any_technician_request(held)
           expected = model.answer(handheld.who, request)
+          Offers.note(handheld.who, expected)
           if expected == "NONE" {
             expect send(handheld.connection, "NEXT", 100ms) == ""
             line.push(handheld)
@@ -162,6 +181,7 @@ fn record_eight_requests(who: Str) -> List<Call<Step, Text>> {
     var request = if who == "lee" { any_lead_request() } else { any_technician_request(held) }
     if request == "NEXT 0" { request = "NEXT {Sim.below(2)}" }
     call = record(Step { who, request })
+    Offers.note(who, call.result else "")
     match (request.words().list(), (call.result else "").words().list()) {
       (_, ["OFFER" | "HELD", rack, item, ..]) => held = "{rack} {item}"
       (["MOUNTED" | "RETURN", ..], ["OK"]) | (_, ["ERR", "not_yours"]) => held = none
@@ -206,7 +226,13 @@ test "an ACCEPT that races the end of its offer wins or loses cleanly" {
 
     simulate(only: [], () => {
       maybe_slow_the_disk()
-      correction = sim.one_of(["RACK r1", "RECALL r1 a", "REMOVE r1 a", "PLAN r1 heavy 1-1 9"])
+      correction = sim.one_of([
+        "RACK r1",
+        "RECALL r1 a ann",
+        "RECALL r1 a bob",
+        "REMOVE r1 a",
+        "PLAN r1 heavy 1-1 9",
+      ])
       steps = [
         Step { who: "ann", request: "ACCEPT r1 a" },
         time_passes,
@@ -253,7 +279,7 @@ const shift: List<Step> = [
   Step { who: "ann", request: "NEXT 0" },
   Step { who: "ann", request: "RETURN r1 a" },
   Step { who: "ann", request: "NEXT 0" },
-  Step { who: "lee", request: "RECALL r1 a" },
+  Step { who: "lee", request: "RECALL r1 a ann" },
   Step { who: "ann", request: "NEXT 0" },
   Step { who: "ann", request: "ACCEPT r1 a" },
   Step { who: "ann", request: "MOUNTED r1 a" },

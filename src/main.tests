@@ -30,7 +30,7 @@ test "a connection has to begin with a valid token, or nothing that it sends is 
 
 test "only a lead can plan, remove or recall" {
   with_server(() => {
-    expect send("ann", each("PLAN r1 ups 1-2 5", "REMOVE r1 ups", "RECALL r1 ups"))
+    expect send("ann", each("PLAN r1 ups 1-2 5", "REMOVE r1 ups", "RECALL r1 ups ann"))
       == "ERR leads_only"
   })
 }
@@ -472,15 +472,15 @@ test "an offer from before a restart still lapses, and an accepted job never doe
 test "a lead can recall an abandoned job, which goes to the next handheld in line" {
   with_server(() => {
     expect send("lee", "PLAN r1 a 1-1 5") == "OK"
-    expect send("lee", "RECALL r1 a") == "ERR not_in_progress"
+    expect send("lee", "RECALL r1 a ann") == "ERR not_in_progress"
     expect send("ann", "NEXT\nACCEPT r1 a") == "OFFER r1 a 1-1 5\nOK"
     expect send("bob", "NEXT") == ""
-    expect send("lee", "RECALL r1 a") == "OK"
+    expect send("lee", "RECALL r1 a ann") == "OK"
     expect receive("bob") == "OFFER r1 a 1-1 5"
     expect send("ann", "MOUNTED r1 a") == "ERR not_yours"
 
     expect send("bob", "ACCEPT r1 a\nMOUNTED r1 a") == "OK\nOK"
-    expect send("lee", "RECALL r1 a") == "ERR not_in_progress"
+    expect send("lee", "RECALL r1 a bob") == "ERR not_in_progress"
   })
 }
 
@@ -490,11 +490,11 @@ test "a recall that's late or repeated leaves the job with its next holder" {
     expect send("ann", "NEXT\nACCEPT r1 a") == "OFFER r1 a 1-1 5\nOK"
     expect send("lee", "RACK r1") == "OK 1\na 1-1 5 accepted ann"
 
-    (who, request) = each(("ann", "RETURN r1 a"), ("lee", "RECALL r1 a"))
+    (who, request) = each(("ann", "RETURN r1 a"), ("lee", "RECALL r1 a ann"))
     expect send(who, request) == "OK"
     expect send("bob", "NEXT\nACCEPT r1 a") == "OFFER r1 a 1-1 5\nOK"
 
-    _ = send("lee", "RECALL r1 a")
+    expect send("lee", "RECALL r1 a ann") == "ERR not_theirs"
     expect send("cy", "NEXT 0") == "NONE"
     expect send("bob", "MOUNTED r1 a") == "OK"
   })

@@ -46,18 +46,23 @@ pub fn Model.let_offers_lapse(edit self) {
 
 // Returns the reply to a well-formed request that `who` is allowed to send.
 pub fn Model.answer(edit self, who: Str, request: Str) -> Text {
-  match request.words().list() {
+  words = request.words().list()
+  match words {
     ["PLAN", rack, item, span, weight] => {
       (bottom, top) = span.cut('-')
       @plan(Entry { rack, item, bottom: number(bottom), top: number(top), weight: number(weight) })
     }
     ["NEXT", _] => @next(who)
     ["RACK", rack] => @list(rack)
-    [verb, rack, item] => {
+    [verb, rack, item, ..] => {
       if not @line.any(entry => entry.rack == rack) { return "ERR no_such_rack" }
       at = @line.find_where(entry => entry.rack == rack and entry.item == item)
         else return "ERR no_such_item"
-      if verb is "REMOVE" | "RECALL" { @correct(verb, at) } else { @report(who, verb, at) }
+      match verb {
+        "REMOVE" => @remove(at)
+        "RECALL" => @recall(words[3], at)
+        else => @report(who, verb, at)
+      }
     }
     else => panic("the model doesn't know this request")
   }
@@ -117,13 +122,16 @@ fn Model.report(edit self, who: Str, verb: Str, at: Size) -> Text {
   "OK"
 }
 
-fn Model.correct(edit self, verb: Str, at: Size) -> Text {
-  match (verb, @line[at].is_held()) {
-    ("REMOVE", true) => return "ERR in_progress"
-    ("REMOVE", false) => _ = @line.remove(at)
-    (_, true) => @line[at].stage = :waiting
-    (_, false) => return "ERR not_in_progress"
-  }
+fn Model.remove(edit self, at: Size) -> Text {
+  if @line[at].is_held() { return "ERR in_progress" }
+  _ = @line.remove(at)
+  "OK"
+}
 
+fn Model.recall(edit self, holder: Str, at: Size) -> Text {
+  edit job = @line[at]
+  if not job.is_held() { return "ERR not_in_progress" }
+  if job.technician != holder { return "ERR not_theirs" }
+  job.stage = :waiting
   "OK"
 }

@@ -10,14 +10,14 @@ pub const max_line_size = 20_000
 pub type Request =
   | plan(rack: Name, items: List<Item>)
   | remove(rack: Name, item: Name)
-  | recall(rack: Name, item: Name)
+  | recall(rack: Name, item: Name, holder: Name)
   | list(rack: Name)
   | next(timeout: Duration)
   | report(rack: Name, item: Name, report: Report)
 
 pub fn Request.needs_lead(self) -> Bool {
   match self {
-    :plan(_, _) | :remove(_, _) | :recall(_, _) => true
+    :plan(_, _) | :remove(_, _) | :recall(_, _, _) => true
     :list(_) | :next(_) | :report(_, _, _) => false
   }
 }
@@ -36,7 +36,8 @@ pub fn parse(line: [u8]) -> Request {
   match words {
     ["PLAN", rack, _, ..] => :plan(parse_name(rack), parse_items(words[2..]))
     ["REMOVE", rack, item] => :remove(parse_name(rack), parse_name(item))
-    ["RECALL", rack, item] => :recall(parse_name(rack), parse_name(item))
+    ["RECALL", rack, item, holder] =>
+      :recall(parse_name(rack), parse_name(item), parse_name(holder))
     ["RACK", rack] => :list(parse_name(rack))
     ["NEXT"] => :next(forever)
     ["NEXT", seconds] => :next(parse_seconds(seconds))

@@ -25,6 +25,9 @@ test "no line makes the parser panic" (line: List<u8>) {
   _ = parse(concat([each("", "PLAN r1 a "), line])) catch _ { return }
 }
 
+expect parse("RECALL r1 ups ann") == :recall("r1", "ups", "ann")
+expect parse("RECALL r1 ups") fails :bad_arguments
+
 expect parse("NEXT") == :next(forever)
 expect parse("NEXT 90") == :next(90s)
 

@@ -106,10 +106,11 @@ pub fn Rack.end_lapsed_offers(edit self, window: OfferWindow) {
     @jobs.map(job => if job.has_lapsed(window) { Job { ..job, status: :waiting } } else { job })
 }
 
-// Takes a job away from its holder, and puts it back in line.
-pub fn Rack.recall(edit self, at: Size) {
+// Takes a job away from `holder`, and puts it back in line. A recall names the holder because the
+// job may have changed hands by the time that it arrives.
+pub fn Rack.recall(edit self, at: Size, holder: Name) {
   require at < @jobs.size
-  claim succeeds == is_held((old @jobs)[at])
+  claim succeeds == is_held_by((old @jobs)[at], holder)
   claim if succeeds {
     only_status_changed(old @jobs, @jobs, at) and is_safe_to_offer(@jobs, @jobs[at])
   } else {
@@ -117,6 +118,7 @@ pub fn Rack.recall(edit self, at: Size) {
   }
 
   if not @jobs[at].is_in_progress() { fail Refusal.not_in_progress }
+  if @jobs[at].holder() != holder { fail Refusal.not_theirs }
   @jobs[at].status = :waiting
 }
 

@@ -14,3 +14,4 @@ pub type Refusal =
   | not_accepted     // A job has to be accepted before it's reported mounted.
   | in_progress      // A job can't be removed while a technician holds it.
   | not_in_progress  // Nobody holds the job, so it can't be recalled.
+  | not_theirs       // The job is held by someone other than the technician that RECALL names.

@@ -184,17 +184,22 @@ pub fn State.report(edit self, rack_name: Name, item: Name, technician: Name, re
   @edit_job(rack_name, item, (rack, at) => rack.report(at, technician, report))
 }
 
-pub fn State.recall(edit self, rack_name: Name, item: Name) {
+pub fn State.recall(edit self, rack_name: Name, item: Name, holder: Name) {
   spec before = (old self).jobs_in(rack_name)
-  claim succeeds == (position(before, item) is some(at) and is_held(before[at]))
+  claim succeeds == (position(before, item) is some(at) and is_held_by(before[at], holder))
   claim if succeeds and position(before, item) is some(at) {
     @only_status_changed(old self, rack_name, at) and @jobs_in(rack_name)[at].status is :waiting
+  }
+
+  // However late it comes, nobody else loses their job.
+  claim every technician: Name {
+    if technician != holder { @is_free(technician) == (old self).is_free(technician) }
   }
 
   claim if fails { identical(self, old self) }
   claim if (old self).is_valid() { @is_valid() }
 
-  @edit_job(rack_name, item, (rack, at) => rack.recall(at))
+  @edit_job(rack_name, item, (rack, at) => rack.recall(at, holder))
 }
 
 pub fn State.remove(edit self, rack_name: Name, item: Name) {

@@ -63,7 +63,9 @@ fn respond(
   }
 
   claim before State.remove(_, rack, item) { member.is_lead and request == :remove(rack, item) }
-  claim before State.recall(_, rack, item) { member.is_lead and request == :recall(rack, item) }
+  claim before State.recall(_, rack, item, holder) {
+    member.is_lead and request == :recall(rack, item, holder)
+  }
 
   // A technician only ever acts in the name that they signed in with.
   claim before State.report(_, rack, item, technician, report) {
@@ -79,7 +81,7 @@ fn respond(
 
   claim if succeeds and request is :plan(_, _) { State.plan returned _ }
   claim if succeeds and request is :remove(_, _) { State.remove returned _ }
-  claim if succeeds and request is :recall(_, _) { State.recall returned _ }
+  claim if succeeds and request is :recall(_, _, _) { State.recall returned _ }
   claim if succeeds and request is :report(_, _, _) { State.report returned _ }
 
   if request.needs_lead() and not member.is_lead { fail Refusal.leads_only }
@@ -87,7 +89,7 @@ fn respond(
   match request {
     :plan(rack, items) => dispatcher.change((state, _) => state.plan(rack, items))
     :remove(rack, item) => dispatcher.change((state, _) => state.remove(rack, item))
-    :recall(rack, item) => dispatcher.change((state, _) => state.recall(rack, item))
+    :recall(rack, item, holder) => dispatcher.change((state, _) => state.recall(rack, item, holder))
     :list(rack) => {
       // This edits nothing itself, but as a change it never sees an offer that has lapsed.
       return protocol.format_listing(dispatcher.change((state, _) => state.rack(rack)).jobs)
