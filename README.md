@@ -85,6 +85,7 @@ Of each change (src/state.stet and src/rack.stet):
 Of each request, once it has been parsed (src/talk.stet and src/main.stet):
 - Only a lead's request plans, removes or recalls. A report or an offer is in the name of whoever
   signed in, and a change gets the rack, items and holder that the request gave.
+- The job that a technician already holds is looked up by their own name.
 - Lapsed offers are ended before any report or offer, in the same change.
 - A request isn't confirmed unless the store has said that its change was saved.
 

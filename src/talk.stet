@@ -73,6 +73,7 @@ fn respond(
   }
 
   claim before State.assign(_, technician, _) { technician == member.name and request is :next(_) }
+  claim before State.held_by(_, technician) { technician == member.name }
 
   // A request is only confirmed if its change was made, and the store has said that it's saved.
   claim if succeeds {
