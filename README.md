@@ -96,11 +96,12 @@ that nobody holds jobs in two racks.
 
 ## What's only tested
 The order of waiting handhelds and that they're woken, how long an offer stays open, who a token
-signs in and that it stays secret, the text of requests and replies, and that confirmed changes
-survive a crash.
+signs in and that it stays secret, who is a lead, the text of requests and replies, and that
+confirmed changes survive a crash.
 - src/main.tests has examples of each command, on a simulated network, disk and clock.
-- src/histories.tests compares the server with a plain model: one request at a time, concurrent
-  requests while offers lapse, and each kind of change while something fails.
+- src/histories.tests compares the server with a plain model: one request at a time, handhelds
+  waiting in line, concurrent requests while offers lapse, and each kind of change while something
+  fails.
 - src/crews.tests checks spacing and weight order at every step of simulated crews, whose lead
   plans, recalls and removes as they work. `stet test --thorough` tries each single crash, power
   failure and disk fault in the part of a shift that has faults. The three longest tests each have
