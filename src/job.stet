@@ -1,12 +1,17 @@
 // A job is one item on its way from the plan into the rack.
+import ./crew { Member }
 import ./gear { Item, Name }
 import ./refusal { Refusal }
+
+// Who parked a job, and why.
+pub data Stop { who: Name, reason: Name }
 
 pub type Status =
   | waiting
   | offered(technician: Name, at: Moment)
   | accepted(technician: Name)
   | mounted(technician: Name)
+  | parked(Stop)
 
 // What a technician can say about a job.
 pub type Report = accept | mount | give_back
@@ -18,7 +23,7 @@ pub data Job { item: Item, place: Int, status: Status = :waiting }
 pub fn Job.holder(self) -> Name? {
   match @status {
     :offered(technician, _) | :accepted(technician) => technician
-    :waiting | :mounted(_) => none
+    :waiting | :mounted(_) | :parked(_) => none
   }
 }
 
@@ -51,5 +56,17 @@ pub fn Job.status_after(self, technician: Name, report: Report) -> Status {
     :accept => :accepted(technician)
     :mount => if @status is :accepted(_) { :mounted(technician) } else { fail Refusal.not_accepted }
     :give_back => :waiting
+  }
+}
+
+// Returns why `member` can't park this job, if they can't.
+pub fn Job.refusal_to_park(self, member: Member) -> Refusal? {
+  if @holder() == member.name { return none }
+  if @status is :parked(stop) and stop.who == member.name { return none }
+  if not member.is_lead { return :not_yours }
+  match @status {
+    :waiting | :parked(_) => none
+    :offered(_, _) | :accepted(_) => :in_progress
+    :mounted(_) => :already_mounted
   }
 }

@@ -14,11 +14,13 @@ pub type Request =
   | list(rack: Name)
   | next(timeout: Duration)
   | report(rack: Name, item: Name, report: Report)
+  | park(rack: Name, item: Name, reason: Name)
+  | unpark(rack: Name, item: Name)
 
 pub fn Request.needs_lead(self) -> Bool {
   match self {
     :plan(_, _) | :remove(_, _) | :recall(_, _, _) => true
-    :list(_) | :next(_) | :report(_, _, _) => false
+    :list(_) | :next(_) | :report(_, _, _) | :park(_, _, _) | :unpark(_, _) => false
   }
 }
 
@@ -44,8 +46,10 @@ pub fn parse(line: [u8]) -> Request {
     ["ACCEPT", rack, item] => :report(parse_name(rack), parse_name(item), :accept)
     ["MOUNTED", rack, item] => :report(parse_name(rack), parse_name(item), :mount)
     ["RETURN", rack, item] => :report(parse_name(rack), parse_name(item), :give_back)
-    ["PLAN" | "REMOVE" | "RECALL" | "RACK" | "NEXT" | "ACCEPT" | "MOUNTED" | "RETURN", ..] =>
-      fail Refusal.bad_arguments
+    ["PARK", rack, item, reason] => :park(parse_name(rack), parse_name(item), parse_name(reason))
+    ["UNPARK", rack, item] => :unpark(parse_name(rack), parse_name(item))
+    ["PLAN" | "REMOVE" | "RECALL" | "RACK" | "NEXT" | "ACCEPT" | "MOUNTED" | "RETURN", ..]
+      | ["PARK" | "UNPARK", ..] => fail Refusal.bad_arguments
     else => fail Refusal.unknown_command
   }
 }
@@ -94,6 +98,7 @@ pub fn format_listing(jobs: [Job]) -> Text {
       :offered(technician, _) => "offered {technician}"
       :accepted(technician) => "accepted {technician}"
       :mounted(technician) => "mounted {technician}"
+      :parked(stop) => "parked {stop.who} {stop.reason}"
     }
 
     text.add("\n{format_item(job.item)} {status}")

@@ -34,3 +34,12 @@ expect parse("NEXT 90") == :next(90s)
 test "a wait is a whole number of seconds" {
   expect parse("NEXT {each("-1", "1.5", "1s", "1 2", "99999999999999999999")}") fails :bad_arguments
 }
+
+expect parse("PARK r1 ups no-rails") == :park("r1", "ups", "no-rails")
+expect parse("UNPARK r1 ups") == :unpark("r1", "ups")
+
+test "a reason is one word, written like a name" {
+  expect parse("PARK r1 ups {each("", "no rails", "é", "x".repeat(65))}") fails :bad_arguments
+}
+
+expect parse("UNPARK r1 ups found") fails :bad_arguments

@@ -1,7 +1,8 @@
 // One rack's jobs, and the rules for changing them. Other modules can't write a Rack's fields.
 import server/store
+import ./crew { Member }
 import ./gear { Item, Name }
-import ./job { Job, OfferWindow, Report }
+import ./job { Job, OfferWindow, Report, Stop }
 import ./refusal { Refusal }
 
 // A rack is saved whole at each change, so its size is limited.
@@ -122,6 +123,22 @@ pub fn Rack.recall(edit self, at: Size, holder: Name) {
   @jobs[at].status = :waiting
 }
 
+// Sets a job aside. It stays in the list, so it keeps its place and holds back lighter gear above.
+pub fn Rack.park(edit self, at: Size, member: Member, reason: Name) {
+  require at < @jobs.size
+
+  if @jobs[at].refusal_to_park(member) is some(refusal) { fail refusal }
+  @jobs[at].status = :parked(Stop { who: member.name, reason })
+}
+
+pub fn Rack.unpark(edit self, at: Size, member: Member) {
+  require at < @jobs.size
+
+  :parked(stop) = @jobs[at].status else fail Refusal.not_parked
+  if stop.who != member.name and not member.is_lead { fail Refusal.not_yours }
+  @jobs[at].status = :waiting
+}
+
 pub fn Rack.remove(edit self, at: Size) {
   require at < @jobs.size
   claim fails == is_held((old @jobs)[at])
@@ -135,9 +152,7 @@ pub fn Rack.remove(edit self, at: Size) {
 // ## The claims' terms
 // These repeat the spec's words, and call none of the code that they check.
 
-pub spec fn is_held(job: Job) -> Bool {
-  job.status is not :waiting and job.status is not :mounted(_)
-}
+pub spec fn is_held(job: Job) -> Bool { job.status is not :waiting | :mounted(_) | :parked(_) }
 
 pub spec fn is_held_by(job: Job, technician: Name) -> Bool {
   job.status == :accepted(technician) or (job.status is :offered(name, _) and name == technician)
@@ -206,10 +221,15 @@ pub spec fn only_lapsed_offers_ended(before: [Job], after: [Job], window: OfferW
   }
 }
 
-// A crew is never stuck. While nobody holds a job in a rack that isn't finished, one is available.
+// A crew is only stuck for a parked job. While nobody holds a job in a rack, and one is waiting
+// that has no heavier item parked below it, one is available.
 pub proof fn some_job_is_available(rack: Rack, waiting: Job) {
   require rack.jobs.has(waiting) and waiting.status is :waiting
   require every job in rack.jobs { not is_held(job) }
+  require every job in rack.jobs {
+    not (job.status is :parked(_) and is_missing_under(job, waiting))
+  }
+
   claim rack.first_available() is not none
   decreases waiting.item.span.bottom
 

@@ -10,8 +10,10 @@ pub type Refusal =
   | too_late         // A lighter item above the new one is already in progress.
   | no_such_rack     // Nothing has been planned for that rack.
   | no_such_item     // The rack has no item with that name.
-  | not_yours        // The technician doesn't hold that job.
+  | not_yours        // The technician doesn't hold that job, or didn't park it.
   | not_accepted     // A job has to be accepted before it's reported mounted.
-  | in_progress      // A job can't be removed while a technician holds it.
+  | in_progress      // A job that's held can't be removed, or parked by anyone else.
   | not_in_progress  // Nobody holds the job, so it can't be recalled.
   | not_theirs       // The job is held by someone other than the technician that RECALL names.
+  | already_mounted  // A job that's mounted can't be parked.
+  | not_parked       // The job isn't parked, so it can't be unparked.

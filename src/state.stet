@@ -2,6 +2,7 @@
 // discarded if it fails, so a method doesn't have to undo its earlier edits.
 import server/saved_state
 import server/store
+import ./crew { Member }
 import ./gear { Item, Name }
 import ./job { Job, OfferWindow, Report }
 import ./rack {
@@ -200,6 +201,14 @@ pub fn State.recall(edit self, rack_name: Name, item: Name, holder: Name) {
   claim if (old self).is_valid() { @is_valid() }
 
   @edit_job(rack_name, item, (rack, at) => rack.recall(at, holder))
+}
+
+pub fn State.park(edit self, rack_name: Name, item: Name, member: Member, reason: Name) {
+  @edit_job(rack_name, item, (rack, at) => rack.park(at, member, reason))
+}
+
+pub fn State.unpark(edit self, rack_name: Name, item: Name, member: Member) {
+  @edit_job(rack_name, item, (rack, at) => rack.unpark(at, member))
 }
 
 pub fn State.remove(edit self, rack_name: Name, item: Name) {

@@ -99,6 +99,9 @@ fn respond(
       return protocol.format_assignment(dispatcher.next_job(edit connection, member.name, timeout))
     :report(rack, item, report) =>
       dispatcher.change((state, _) => state.report(rack, item, member.name, report))
+    :park(rack, item, reason) =>
+      dispatcher.change((state, _) => state.park(rack, item, member, reason))
+    :unpark(rack, item) => dispatcher.change((state, _) => state.unpark(rack, item, member))
   }
 
   "OK"
