@@ -3,7 +3,7 @@ import ./crew { Member }
 import ./gear { Item, Name }
 import ./refusal { Refusal }
 
-// Who parked a job, and why.
+// Who parked a job or paused a rack, and why.
 pub data Stop { who: Name, reason: Name }
 
 pub type Status =

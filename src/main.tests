@@ -28,10 +28,11 @@ test "a connection has to begin with a valid token, or nothing that it sends is 
   })
 }
 
-test "only a lead can plan, remove or recall" {
+test "only a lead can plan, remove, recall, pause or resume" {
   with_server(() => {
-    expect send("ann", each("PLAN r1 ups 1-2 5", "REMOVE r1 ups", "RECALL r1 ups ann"))
-      == "ERR leads_only"
+    request =
+      each("PLAN r1 ups 1-2 5", "REMOVE r1 ups", "RECALL r1 ups ann", "PAUSE r1 lunch", "RESUME r1")
+    expect send("ann", request) == "ERR leads_only"
   })
 }
 
@@ -603,5 +604,78 @@ test "a parked job can have a heavier item planned below it, and can be removed"
     expect send("ann", "MOUNTED r1 ups\nNEXT") == "OK"
     expect send("lee", "REMOVE r1 disks") == "OK"
     expect receive("ann") == "OFFER r1 switch 9-9 1"
+  })
+}
+
+// ## Pausing
+
+test "a pause ends the offers in its own rack, whose jobs keep their places" {
+  with_server(() => {
+    for plan in ["r1 a 1-1 5 b 9-9 5", "r2 c 1-1 5 d 5-5 5 e 9-9 5"] {
+      expect send("lee", "PLAN {plan}") == "OK"
+    }
+
+    expect send("ann", "NEXT") == "OFFER r1 a 1-1 5"
+    expect send("bob", "NEXT") == "OFFER r1 b 9-9 5"
+    expect send("cy", "NEXT") == "OFFER r2 c 1-1 5"
+
+    expect send("lee", "PAUSE r1 lunch\nRACK r1") == "OK\nOK 2\na 1-1 5 waiting\nb 9-9 5 waiting"
+    expect send("ann", "ACCEPT r1 a") == "ERR not_yours"
+    expect send("ann", "NEXT") == "OFFER r2 d 5-5 5"
+    expect send("cy", "ACCEPT r2 c") == "OK"
+
+    expect send("lee", "RESUME r1\nRESUME r1") == "OK\nERR not_paused"
+    expect send("bob", "ACCEPT r1 b") == "ERR not_yours"
+    expect send("bob", "NEXT") == "OFFER r1 a 1-1 5"
+  })
+}
+
+test "an accepted job in a paused rack can be mounted, returned, parked or recalled" {
+  with_server(() => {
+    expect send("lee", "PLAN r1 a 5-5 5") == "OK"
+    expect send("ann", "NEXT\nACCEPT r1 a") == "OFFER r1 a 5-5 5\nOK"
+    expect send("lee", "PAUSE r1 lunch") == "OK"
+    expect send("ann", "NEXT\nACCEPT r1 a") == "HELD r1 a 5-5 5\nOK"
+    expect send("lee", "PLAN r1 heavy 1-1 9") == "ERR too_late"
+
+    (who, request, status) = each(
+      ("ann", "MOUNTED r1 a", "mounted ann"),
+      ("ann", "RETURN r1 a", "waiting"),
+      ("ann", "PARK r1 a bent", "parked ann bent"),
+      ("lee", "RECALL r1 a ann", "waiting"),
+    )
+    expect send(who, request) == "OK"
+    expect send("ann", "NEXT 0\nRACK r1") == "NONE\nOK 1\na 5-5 5 {status}"
+  })
+}
+
+test "a pause survives a power failure, and its end leaves parked jobs parked" {
+  with_server(() => {
+    expect send("lee", "PLAN r1 a 1-1 5 b 5-5 5 c 9-9 5\nPAUSE r1 lunch") == "OK\nOK"
+    expect send("lee", "PARK r1 a lost\nPARK r1 b lost\nUNPARK r1 b") == "OK\nOK\nOK"
+
+    power_loss()
+    start([])
+    reconnect(["lee", "ann", "bob", "cy"])
+    for name in ["cy", "ann", "bob"] { expect send(name, "NEXT") == "" }
+    expect send("lee", "RESUME r1") == "OK"
+    expect receive("cy") == "OFFER r1 b 5-5 5"
+    expect receive("ann") == "OFFER r1 c 9-9 5"
+    expect receive("bob") == ""
+  })
+}
+
+test "an empty rack is kept for as long as it's paused" {
+  with_server(() => {
+    expect send("lee", "PLAN r1 a 1-1 5\nPAUSE r1 replan\nREMOVE r1 a") == "OK\nOK\nOK"
+
+    power_loss()
+    start([])
+    reconnect(["lee"])
+    expect send("lee", "RACK r1") == "OK 0"
+    expect send("lee", "REMOVE r1 a") == "ERR no_such_item"
+    expect send("lee", "PAUSE r1 lunch\nRESUME r1") == "OK\nOK"
+    expect send("lee", each("RACK r1", "RESUME r1", "PAUSE r1 lunch")) == "ERR no_such_rack"
+    expect send("lee", "PLAN r1 a 1-1 5\nNEXT") == "OK\nOFFER r1 a 1-1 5"
   })
 }

@@ -16,10 +16,12 @@ pub type Request =
   | report(rack: Name, item: Name, report: Report)
   | park(rack: Name, item: Name, reason: Name)
   | unpark(rack: Name, item: Name)
+  | pause(rack: Name, reason: Name)
+  | resume(rack: Name)
 
 pub fn Request.needs_lead(self) -> Bool {
   match self {
-    :plan(_, _) | :remove(_, _) | :recall(_, _, _) => true
+    :plan(_, _) | :remove(_, _) | :recall(_, _, _) | :pause(_, _) | :resume(_) => true
     :list(_) | :next(_) | :report(_, _, _) | :park(_, _, _) | :unpark(_, _) => false
   }
 }
@@ -48,8 +50,10 @@ pub fn parse(line: [u8]) -> Request {
     ["RETURN", rack, item] => :report(parse_name(rack), parse_name(item), :give_back)
     ["PARK", rack, item, reason] => :park(parse_name(rack), parse_name(item), parse_name(reason))
     ["UNPARK", rack, item] => :unpark(parse_name(rack), parse_name(item))
+    ["PAUSE", rack, reason] => :pause(parse_name(rack), parse_name(reason))
+    ["RESUME", rack] => :resume(parse_name(rack))
     ["PLAN" | "REMOVE" | "RECALL" | "RACK" | "NEXT" | "ACCEPT" | "MOUNTED" | "RETURN", ..]
-      | ["PARK" | "UNPARK", ..] => fail Refusal.bad_arguments
+      | ["PARK" | "UNPARK" | "PAUSE" | "RESUME", ..] => fail Refusal.bad_arguments
     else => fail Refusal.unknown_command
   }
 }

@@ -37,9 +37,12 @@ test "a wait is a whole number of seconds" {
 
 expect parse("PARK r1 ups no-rails") == :park("r1", "ups", "no-rails")
 expect parse("UNPARK r1 ups") == :unpark("r1", "ups")
+expect parse("PAUSE r1 lunch") == :pause("r1", "lunch")
+expect parse("RESUME r1") == :resume("r1")
 
 test "a reason is one word, written like a name" {
-  expect parse("PARK r1 ups {each("", "no rails", "é", "x".repeat(65))}") fails :bad_arguments
+  reason = each("", "no rails", "é", "x".repeat(65))
+  expect parse("{each("PARK r1 ups", "PAUSE r1")} {reason}") fails :bad_arguments
 }
 
-expect parse("UNPARK r1 ups found") fails :bad_arguments
+expect parse(each("UNPARK r1 ups found", "RESUME", "RESUME r1 now")) fails :bad_arguments

@@ -9,7 +9,8 @@ import ./refusal { Refusal }
 pub const max_jobs = 200
 
 // The jobs are in the order of their places in line.
-pub type Rack { pub readonly jobs: List<Job> = [] } where jobs.size <= max_jobs
+pub type Rack { pub readonly jobs: List<Job> = [], pub readonly paused: Stop? = none }
+  where jobs.size <= max_jobs
   // Every heavier item below a job in progress is mounted.
   claim every upper in @jobs {
     every lower in @jobs {
@@ -23,6 +24,9 @@ pub type Rack { pub readonly jobs: List<Job> = [] } where jobs.size <= max_jobs
       if i != j and is_held(one) and is_held(other) { are_apart(one, other) }
     }
   }
+
+  // A paused rack has no offer that anyone could accept.
+  claim @paused is none or every job in @jobs { job.status is not :offered(_, _) }
 
 pub Rack is store.Row
 
@@ -45,8 +49,13 @@ pub fn Rack.plan(edit self, item: Item, place: Int) {
 pub fn Rack.first_available(self) -> Size? {
   // It's safe, and no job that's ahead of it in line would have been.
   claim if result is some(at) { at < @jobs.size and is_safe_to_offer(@jobs, @jobs[at]) }
-  claim every i in 0..(result else @jobs.size) { not is_safe_to_offer(@jobs, @jobs[i]) }
+  claim if @paused is none {
+    every i in 0..(result else @jobs.size) { not is_safe_to_offer(@jobs, @jobs[i]) }
+  } else {
+    result is none
+  }
 
+  if @paused is not none { return none }
   @jobs.find_where(job => job.status is :waiting and not @jobs.any(other => other.blocks(job)))
 }
 
@@ -149,6 +158,22 @@ pub fn Rack.remove(edit self, at: Size) {
   _ = @jobs.remove(at)
 }
 
+// Stops offers, and ends those that are open. Accepted jobs stay with their holders.
+pub fn Rack.pause(edit self, stop: Stop) {
+  @jobs = @jobs.map(job => if job.status is :offered(_, _) {
+    Job { ..job, status: :waiting }
+  } else {
+    job
+  })
+
+  @paused = stop
+}
+
+pub fn Rack.resume(edit self) {
+  if @paused is none { fail Refusal.not_paused }
+  @paused = none
+}
+
 // ## The claims' terms
 // These repeat the spec's words, and call none of the code that they check.
 
@@ -221,9 +246,10 @@ pub spec fn only_lapsed_offers_ended(before: [Job], after: [Job], window: OfferW
   }
 }
 
-// A crew is only stuck for a parked job. While nobody holds a job in a rack, and one is waiting
-// that has no heavier item parked below it, one is available.
+// A crew is only stuck for a pause or a parked job. While nobody holds a job in a rack that isn't
+// paused, and one is waiting that has no heavier item parked below it, one is available.
 pub proof fn some_job_is_available(rack: Rack, waiting: Job) {
+  require rack.paused is none
   require rack.jobs.has(waiting) and waiting.status is :waiting
   require every job in rack.jobs { not is_held(job) }
   require every job in rack.jobs {

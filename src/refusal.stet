@@ -8,7 +8,7 @@ pub type Refusal =
   | duplicate_item   // The rack already has an item with that name.
   | too_many_items   // The rack would have more than `rack.max_jobs` items.
   | too_late         // A lighter item above the new one is already in progress.
-  | no_such_rack     // Nothing has been planned for that rack.
+  | no_such_rack     // That rack has no items, and isn't paused.
   | no_such_item     // The rack has no item with that name.
   | not_yours        // The technician doesn't hold that job, or didn't park it.
   | not_accepted     // A job has to be accepted before it's reported mounted.
@@ -17,3 +17,4 @@ pub type Refusal =
   | not_theirs       // The job is held by someone other than the technician that RECALL names.
   | already_mounted  // A job that's mounted can't be parked.
   | not_parked       // The job isn't parked, so it can't be unparked.
+  | not_paused       // The rack isn't paused, so it can't be resumed.

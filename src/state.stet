@@ -4,7 +4,7 @@ import server/saved_state
 import server/store
 import ./crew { Member }
 import ./gear { Item, Name }
-import ./job { Job, OfferWindow, Report }
+import ./job { Job, OfferWindow, Report, Stop }
 import ./rack {
   is_as_reported, is_held, is_held_by, is_lapsed, is_safe_to_offer, may_add, may_report,
   only_lapsed_offers_ended, only_status_changed, Rack,
@@ -144,7 +144,7 @@ pub fn State.assign(edit self, technician: Name, now: Moment) -> Assignment? {
   // A technician who is free gets the first job in the whole line that's safe to do.
   claim if is_new_offer and (old self).is_valid() {
     result is some(offer) and any at, job in (old self).jobs_in(offer.rack) {
-      is_safe_to_offer((old self).jobs_in(offer.rack), job)
+      (old self).may_offer(offer.rack, job)
         and (old self).has_nothing_to_offer_before(job.place)
         and @only_status_changed(old self, offer.rack, at)
         and @jobs_in(offer.rack)[at] == offer.job
@@ -225,17 +225,31 @@ pub fn State.remove(edit self, rack_name: Name, item: Name) {
   @edit_job(rack_name, item, (rack, at) => rack.remove(at))
 }
 
-// Gives `apply` the rack and the item's position in it. A rack that's left empty is forgotten.
+pub fn State.pause(edit self, rack_name: Name, stop: Stop) {
+  @edit_rack(rack_name, rack => rack.pause(stop))
+}
+
+pub fn State.resume(edit self, rack_name: Name) { @edit_rack(rack_name, rack => rack.resume()) }
+
+// Gives `apply` the rack and the item's position in it.
 fn State.edit_job(
   edit self,
   rack_name: Name,
   item: Name,
   apply: fn(edit Rack, Size) fails Refusal,
 ) {
+  @edit_rack(rack_name, rack => apply(edit rack, rack.position_of(item)))
+}
+
+// A rack that's left with neither an item nor a pause is forgotten.
+fn State.edit_rack(edit self, rack_name: Name, apply: fn(edit Rack) fails Refusal) {
   var rack = @rack(rack_name)
-  at = rack.position_of(item)
-  apply(edit rack, at)
-  if rack.jobs.is_empty() { @racks.remove(rack_name) } else { @racks.put(rack_name, rack) }
+  apply(edit rack)
+  if rack.jobs.is_empty() and rack.paused is none {
+    @racks.remove(rack_name)
+  } else {
+    @racks.put(rack_name, rack)
+  }
 }
 
 pub fn State.racks_with_lapsed_offers(self, window: OfferWindow) -> Set<Name> {
@@ -296,6 +310,14 @@ pub fn State.end_lapsed_offers(edit self, window: OfferWindow) {
 
 spec fn State.jobs_in(self, rack_name: Name) -> [Job] {
   if @racks.row(rack_name) is some(rack) { rack.jobs } else { [] }
+}
+
+spec fn State.pause_of(self, rack_name: Name) -> Stop? {
+  if @racks.row(rack_name) is some(rack) { rack.paused } else { none }
+}
+
+spec fn State.may_offer(self, rack_name: Name, job: Job) -> Bool {
+  @pause_of(rack_name) is none and is_safe_to_offer(@jobs_in(rack_name), job)
 }
 
 spec fn State.is_valid(self) -> Bool {
@@ -365,14 +387,14 @@ spec fn State.is_free(self, technician: Name) -> Bool {
 
 spec fn State.has_nothing_to_offer(self) -> Bool {
   every rack: Name {
-    every job in @jobs_in(rack) { not is_safe_to_offer(@jobs_in(rack), job) }
+    every job in @jobs_in(rack) { not @may_offer(rack, job) }
   }
 }
 
 spec fn State.has_nothing_to_offer_before(self, place: Int) -> Bool {
   every rack: Name {
     every job in @jobs_in(rack) {
-      if job.place < place { not is_safe_to_offer(@jobs_in(rack), job) }
+      if job.place < place { not @may_offer(rack, job) }
     }
   }
 }

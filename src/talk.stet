@@ -5,6 +5,7 @@ import server/listener
 import server/saved_state
 import ./crew { Crew, Member }
 import ./dispatch { Dispatcher }
+import ./job { Stop }
 import ./protocol { Request }
 import ./refusal { Refusal }
 import ./state { State }
@@ -102,6 +103,9 @@ fn respond(
     :park(rack, item, reason) =>
       dispatcher.change((state, _) => state.park(rack, item, member, reason))
     :unpark(rack, item) => dispatcher.change((state, _) => state.unpark(rack, item, member))
+    :pause(rack, reason) =>
+      dispatcher.change((state, _) => state.pause(rack, Stop { who: member.name, reason }))
+    :resume(rack) => dispatcher.change((state, _) => state.resume(rack))
   }
 
   "OK"
