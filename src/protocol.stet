@@ -1,6 +1,7 @@
 // The text of requests and replies. README.md describes the protocol.
 import ./gear { Grams, Item, Name, Span, Unit }
 import ./job { Job, Report }
+import ./rack { Holdup }
 import ./refusal { Refusal }
 import ./state { Assignment }
 
@@ -18,11 +19,12 @@ pub type Request =
   | unpark(rack: Name, item: Name)
   | pause(rack: Name, reason: Name)
   | resume(rack: Name)
+  | stops
 
 pub fn Request.needs_lead(self) -> Bool {
   match self {
     :plan(_, _) | :remove(_, _) | :recall(_, _, _) | :pause(_, _) | :resume(_) => true
-    :list(_) | :next(_) | :report(_, _, _) | :park(_, _, _) | :unpark(_, _) => false
+    :list(_) | :next(_) | :report(_, _, _) | :park(_, _, _) | :unpark(_, _) | :stops => false
   }
 }
 
@@ -52,8 +54,9 @@ pub fn parse(line: [u8]) -> Request {
     ["UNPARK", rack, item] => :unpark(parse_name(rack), parse_name(item))
     ["PAUSE", rack, reason] => :pause(parse_name(rack), parse_name(reason))
     ["RESUME", rack] => :resume(parse_name(rack))
+    ["STOPS"] => :stops
     ["PLAN" | "REMOVE" | "RECALL" | "RACK" | "NEXT" | "ACCEPT" | "MOUNTED" | "RETURN", ..]
-      | ["PARK" | "UNPARK" | "PAUSE" | "RESUME", ..] => fail Refusal.bad_arguments
+      | ["PARK" | "UNPARK" | "PAUSE" | "RESUME" | "STOPS", ..] => fail Refusal.bad_arguments
     else => fail Refusal.unknown_command
   }
 }
@@ -106,6 +109,18 @@ pub fn format_listing(jobs: [Job]) -> Text {
     }
 
     text.add("\n{format_item(job.item)} {status}")
+  }
+
+  text
+}
+
+pub fn format_holdups(holdups: [Holdup]) -> Text {
+  var text = "OK {holdups.size}"
+  for holdup in holdups {
+    text.add(match holdup {
+      :paused(rack, stop, count) => "\npaused {rack} {stop.who} {stop.reason} {count}"
+      :parked(rack, item, stop, count) => "\nparked {rack} {item} {stop.who} {stop.reason} {count}"
+    })
   }
 
   text

@@ -45,4 +45,6 @@ test "a reason is one word, written like a name" {
   expect parse("{each("PARK r1 ups", "PAUSE r1")} {reason}") fails :bad_arguments
 }
 
-expect parse(each("UNPARK r1 ups found", "RESUME", "RESUME r1 now")) fails :bad_arguments
+expect parse(
+  each("UNPARK r1 ups found", "RESUME", "RESUME r1 now", "STOPS r1")
+) fails :bad_arguments

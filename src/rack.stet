@@ -30,6 +30,11 @@ pub type Rack { pub readonly jobs: List<Job> = [], pub readonly paused: Stop? = 
 
 pub Rack is store.Row
 
+// A pause or a parked job, and the number of waiting jobs that it holds up.
+pub type Holdup =
+  | paused(rack: Name, stop: Stop, count: Size)
+  | parked(rack: Name, item: Name, stop: Stop, count: Size)
+
 pub fn Rack.new() -> Rack { Rack {} }
 
 pub fn Rack.plan(edit self, item: Item, place: Int) {
@@ -172,6 +177,26 @@ pub fn Rack.pause(edit self, stop: Stop) {
 pub fn Rack.resume(edit self) {
   if @paused is none { fail Refusal.not_paused }
   @paused = none
+}
+
+pub fn Rack.has_holdup(self) -> Bool {
+  @paused is not none or @jobs.any(job => job.status is :parked(_))
+}
+
+// Returns the pause, and then the parked jobs in line order. `name` is this rack's.
+pub fn Rack.holdups(self, name: Name) -> List<Holdup> {
+  var holdups = List<Holdup>()
+  if @paused is some(stop) {
+    holdups.push(:paused(name, stop, @jobs.count(job => job.status is :waiting)))
+  }
+
+  for job in @jobs {
+    :parked(stop) = job.status else continue
+    count = @jobs.count(other => other.status is :waiting and job.item.must_precede(other.item))
+    holdups.push(:parked(name, job.item.name, stop, count))
+  }
+
+  holdups
 }
 
 // ## The claims' terms

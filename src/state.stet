@@ -6,7 +6,7 @@ import ./crew { Member }
 import ./gear { Item, Name }
 import ./job { Job, OfferWindow, Report, Stop }
 import ./rack {
-  is_as_reported, is_held, is_held_by, is_lapsed, is_safe_to_offer, may_add, may_report,
+  Holdup, is_as_reported, is_held, is_held_by, is_lapsed, is_safe_to_offer, may_add, may_report,
   only_lapsed_offers_ended, only_status_changed, Rack,
 }
 import ./refusal { Refusal }
@@ -18,6 +18,7 @@ data RackIndexes {
   holder: store.Index<Name>,          // Each technician who holds one of its jobs.
   oldest_offer: store.Index<Moment>,  // When the first of its unaccepted offers was made.
   newest_offer: store.Index<Moment>,  // When the last of them was.
+  has_holdup: store.Index<Bool>,      // Only a rack that's paused or has a parked job is listed.
 }
 
 RackIndexes is store.Indexes<Name, Rack> {
@@ -27,6 +28,7 @@ RackIndexes is store.Indexes<Name, Rack> {
     add_holders(edit @holder, rack.jobs)
     if rack.oldest_offer() is some(time) { @oldest_offer.add(time) }
     if rack.newest_offer() is some(time) { @newest_offer.add(time) }
+    if rack.has_holdup() { @has_holdup.add(true) }
   }
 }
 
@@ -109,6 +111,13 @@ pub fn State.held_by(self, technician: Name) -> Assignment? {
   job = rack.jobs.first_where(job => job.holder() == technician)
     else panic("the index lists this technician")
   Assignment { rack: name, job }
+}
+
+// Returns every pause and parked job, in the order of the racks' names.
+pub fn State.holdups(self) -> List<Holdup> {
+  @racks.all_with_key(it => it.has_holdup, true).keys().flat_map(name => {
+    @racks.read(name, rack => rack.holdups(name)) else panic("the index lists this rack")
+  })
 }
 
 // Adds the items to a rack, which may be new, and puts them at the end of the line in this order.

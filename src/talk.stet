@@ -106,6 +106,7 @@ fn respond(
     :pause(rack, reason) =>
       dispatcher.change((state, _) => state.pause(rack, Stop { who: member.name, reason }))
     :resume(rack) => dispatcher.change((state, _) => state.resume(rack))
+    :stops => return protocol.format_holdups(dispatcher.change((state, _) => state.holdups()))
   }
 
   "OK"
