@@ -1,0 +1,93 @@
+// One long example of parking and pausing, in which each part starts where the last one ended.
+import server/scenarios { kill, start }
+import ./handheld { connect, crew_settings, receive, reconnect, send }
+import ./main
+
+with scenarios
+
+test "a crew works around missing gear, power work and a wrong plan" {
+  scenarios.run(main.main, settings: crew_settings(), () => {
+    connect(["lee", "ann", "bob"])
+
+    // Missing gear no longer traps a technician.
+    expect send("lee", "PLAN r1 ups 1-2 38000 pdu 3-3 38000 sw 40-40 4000") == "OK"
+    expect send("lee", "PLAN r2 srv 1-2 20000 fw 10-10 20000") == "OK"
+    expect send("ann", "NEXT 0") == "OFFER r1 ups 1-2 38000"
+    expect send("ann", "PARK r1 ups no-rails") == "OK"
+    expect send("ann", "NEXT 0") == "OFFER r1 pdu 3-3 38000"
+    expect send("ann", "ACCEPT r1 pdu") == "OK"
+    expect send("ann", "MOUNTED r1 pdu") == "OK"
+    expect send("ann", "NEXT 0") == "OFFER r2 srv 1-2 20000"
+    expect send("bob", "RACK r1")
+      == "OK 3\nups 1-2 38000 parked ann no-rails\npdu 3-3 38000 mounted ann\nsw 40-40 4000 waiting"
+
+    // Refusals, and a repeat.
+    expect send("ann", "PARK r1 ups no-rails") == "OK"
+    expect send("bob", "PARK r1 ups lost") == "ERR not_yours"
+    expect send("bob", "PARK r1 sw lost") == "ERR not_yours"
+    expect send("bob", "UNPARK r1 ups") == "ERR not_yours"
+    expect send("bob", "UNPARK r1 sw") == "ERR not_parked"
+    expect send("ann", "ACCEPT r1 ups") == "ERR not_yours"
+    expect send("lee", "RECALL r1 ups ann") == "ERR not_in_progress"
+    expect send("lee", "PARK r2 srv lost") == "ERR in_progress"
+    expect send("lee", "PARK r1 pdu lost") == "ERR already_mounted"
+    expect send("lee", "PARK r1 sw") == "ERR bad_arguments"
+    expect send("bob", "PAUSE r1 lunch") == "ERR leads_only"
+    expect send("lee", "PAUSE r9 lunch") == "ERR no_such_rack"
+    expect send("lee", "RESUME r1") == "ERR not_paused"
+
+    // A pause ends an open offer, and leaves an accepted job.
+    expect send("ann", "ACCEPT r2 srv") == "OK"
+    expect send("bob", "NEXT 0") == "OFFER r2 fw 10-10 20000"
+    expect send("lee", "PAUSE r2 power-work") == "OK"
+    expect send("bob", "ACCEPT r2 fw") == "ERR not_yours"
+    expect send("bob", "NEXT 0") == "NONE"
+    expect send("ann", "NEXT 0") == "HELD r2 srv 1-2 20000"
+    expect send("ann", "MOUNTED r2 srv") == "OK"
+
+    // The server is killed, and started on the same data.
+    kill()
+    start([])
+    reconnect(["lee", "ann", "bob"])
+    expect send("bob", "STOPS") == "OK 2\nparked r1 ups ann no-rails 1\npaused r2 lee power-work 1"
+    expect send("bob", "NEXT 0") == "NONE"
+
+    // Waiting handhelds are woken.
+    for name in ["bob", "ann"] { expect send(name, "NEXT") == "" }
+    expect send("lee", "RESUME r2") == "OK"
+    expect receive("bob") == "OFFER r2 fw 10-10 20000"
+    expect send("lee", "UNPARK r1 ups") == "OK"
+    expect receive("ann") == "OFFER r1 ups 1-2 38000"
+    expect send("lee", "STOPS") == "OK 0"
+
+    // An unparked job has kept its place.
+    expect send("ann", "ACCEPT r1 ups") == "OK"
+    expect send("ann", "PARK r1 ups bent-rail") == "OK"
+    expect send("bob", "RETURN r2 fw") == "OK"
+    expect send("ann", "UNPARK r1 ups") == "OK"
+    expect send("bob", "NEXT 0") == "OFFER r1 ups 1-2 38000"
+
+    // A lead corrects an item, and the lighter one above doesn't slip out.
+    expect send("lee", "PARK r2 fw not-delivered") == "OK"
+    expect send("lee", "PAUSE r1 wrong-weight") == "OK"
+    expect send("lee", "REMOVE r1 ups") == "OK"
+    expect send("ann", "NEXT 0") == "NONE"
+    expect send("lee", "PLAN r1 ups 1-2 41000") == "OK"
+    expect send("lee", "STOPS")
+      == "OK 2\npaused r1 lee wrong-weight 2\nparked r2 fw lee not-delivered 0"
+    expect send("lee", "RESUME r1") == "OK"
+    expect send("ann", "NEXT 0") == "OFFER r1 ups 1-2 41000"
+
+    // A paused rack outlives its last item.
+    expect send("lee", "PAUSE r2 replan") == "OK"
+    expect send("lee", "REMOVE r2 srv") == "OK"
+    expect send("lee", "REMOVE r2 fw") == "OK"
+    expect send("lee", "RACK r2") == "OK 0"
+    expect send("lee", "PLAN r2 nas 1-4 30000") == "OK"
+    expect send("bob", "NEXT 0") == "NONE"
+    expect send("lee", "REMOVE r2 nas") == "OK"
+    expect send("lee", "STOPS") == "OK 1\npaused r2 lee replan 0"
+    expect send("lee", "RESUME r2") == "OK"
+    expect send("lee", "RACK r2") == "ERR no_such_rack"
+  })
+}
