@@ -32,21 +32,42 @@ fn any_recall() -> Text {
   "RECALL {sim.one_of(Offers.latest() + ["{any_job()} {sim.one_of(technicians)}"])}"
 }
 
-fn any_lead_request() -> Text {
+// Usually names a job that was lately offered, which may be parked by now.
+fn any_unpark() -> Text {
+  "UNPARK {sim.one_of(Offers.latest().map(offer => copy offer.cut_last(' ').0) + [any_job()])}"
+}
+
+fn any_reason() -> Text { sim.one_of(["lost", "bent"]) }
+
+// A rack is resumed more often than it's paused, so that work mostly goes on.
+fn any_lead_stop_request() -> Text {
   match Sim.below(6) {
+    0 => "PARK {any_job()} {any_reason()}"
+    1 => any_unpark()
+    2 => "PAUSE r{Sim.below(2)} {any_reason()}"
+    3 => "STOPS"
+    else => "RESUME r{Sim.below(2)}"
+  }
+}
+
+fn any_lead_request() -> Text {
+  match Sim.below(9) {
     0 => "REMOVE {any_job()}"
     1 => any_recall()
     2 => "RACK r{Sim.below(2)}"
-    else => any_plan()
+    3..=5 => any_plan()
+    else => any_lead_stop_request()
   }
 }
 
 // Usually reports on `job`, which the technician was last told about, and sometimes on any other.
 fn any_technician_request(job: Text?) -> Text {
   verb = sim.one_of(["ACCEPT", "ACCEPT", "MOUNTED", "MOUNTED", "RETURN"])
-  match Sim.below(8) {
+  match Sim.below(10) {
     0 => "{verb} {any_job()}"
     1 => "NEXT 0"
+    2 => "PARK {job else any_job()} {any_reason()}"
+    3 => if Sim.below(3) == 0 { "STOPS" } else { any_unpark() }
     else => if job is some(name) { "{verb} {name}" } else { "NEXT 0" }
   }
 }
@@ -56,13 +77,13 @@ test "one request at a time, the server answers as the model does" (_seed: sim.S
     connect(["lee", "ann", "bob", "cy", "di"])
     simulate(only: [], () => {
       var model = Model {}
-      for step in 0..120 {
+      for step in 0..160 {
         if Sim.below(30) == 0 {
           move_clock(30s)
           model.let_offers_lapse()
         }
 
-        who: Text = if step < 8 or Sim.below(4) == 0 { "lee" } else { sim.one_of(technicians) }
+        who: Text = if step < 12 or Sim.below(4) == 0 { "lee" } else { sim.one_of(technicians) }
         held = model.held_by(who).map(job => "{job.rack} {job.item}")
         request = if who == "lee" { any_lead_request() } else { any_technician_request(held) }
         reply = send(who, request)
@@ -105,7 +126,7 @@ test "no handheld waits while the model has a job for its technician" (_seed: si
       for handheld in handhelds { handheld.sign_in() }
 
       var model = Model {}, line = List<Handheld>()
-      for _ in 0..60 {
+      for _ in 0..80 {
         handheld = sim.one_of(handhelds)
         if Sim.below(15) == 0 {
           move_clock(1h)
@@ -164,7 +185,8 @@ fn fits(edit model: Model, call: Call<Step, Text>) -> Bool {
 
 // Some order of the calls has to explain their replies, and what the racks hold afterwards.
 fn expect_some_order(first: Model, calls: [List<Call<Step, Text>>], racks: [Str]) {
-  listings = racks.map(rack => record(Step { who: "lee", request: "RACK {rack}" }))
+  requests = racks.map(rack => "RACK {rack}") + ["STOPS"]
+  listings = requests.map(request => record(Step { who: "lee", request }))
   history = concurrency_check.merge(calls + [listings])
   expect history.all(call => call.result is not none)
   expect concurrency_check.find_violation(first, history, fits) is none
@@ -184,7 +206,7 @@ fn record_eight_requests(who: Str) -> List<Call<Step, Text>> {
     Offers.note(who, call.result else "")
     match (request.words().list(), (call.result else "").words().list()) {
       (_, ["OFFER" | "HELD", rack, item, ..]) => held = "{rack} {item}"
-      (["MOUNTED" | "RETURN", ..], ["OK"]) | (_, ["ERR", "not_yours"]) => held = none
+      (["MOUNTED" | "RETURN" | "PARK", ..], ["OK"]) | (_, ["ERR", "not_yours"]) => held = none
       else => {}
     }
 
@@ -232,6 +254,8 @@ test "an ACCEPT that races the end of its offer wins or loses cleanly" {
         "RECALL r1 a bob",
         "REMOVE r1 a",
         "PLAN r1 heavy 1-1 9",
+        "PARK r1 a lost",
+        "PAUSE r1 lunch",
       ])
       steps = [
         Step { who: "ann", request: "ACCEPT r1 a" },
@@ -242,6 +266,33 @@ test "an ACCEPT that races the end of its offer wins or loses cleanly" {
       calls: List<List<Call<Step, Text>>> =
         tasks.map(steps, step => [record(step, [0s, 0s, 1ms, 15ms])])
       expect_some_order(first, calls, ["r1"])
+    })
+  })
+}
+
+test "a pause that races a holder and a waiting handheld leaves no offer open" {
+  scenarios.run(main.main, settings: crew_settings(), () => {
+    connect(["lee", "ann", "bob"])
+    var first = Model {}
+    for (who, request) in [
+      ("lee", "PLAN r1 a 3-3 5"),
+      ("lee", "PLAN r1 b 4-4 5"),
+      ("ann", "NEXT 0"),
+    ] {
+      expect send(who, request) == first.answer(who, request)
+    }
+
+    simulate(only: [], () => {
+      maybe_slow_the_disk()
+      steps = [
+        Step { who: "bob", request: "NEXT 1" },
+        Step { who: "ann", request: sim.one_of(["ACCEPT r1 a", "PARK r1 a lost", "RETURN r1 a"]) },
+        Step { who: "lee", request: "PAUSE r1 lunch" },
+      ]
+      calls: List<List<Call<Step, Text>>> =
+        tasks.map(steps, step => [record(step, [0s, 0s, 1ms, 15ms])])
+      expect_some_order(first, calls, ["r1"])
+      expect not send("lee", "RACK r1").contains("offered")
     })
   })
 }
@@ -286,11 +337,25 @@ const shift: List<Step> = [
   Step { who: "lee", request: "REMOVE r1 a" },
 ]
 
+// Every kind of park and pause, once.
+const stopped_shift: List<Step> = [
+  Step { who: "lee", request: "PLAN r1 a 1-1 5" },
+  Step { who: "ann", request: "NEXT 0" },
+  Step { who: "ann", request: "PARK r1 a lost" },
+  Step { who: "ann", request: "UNPARK r1 a" },
+  Step { who: "ann", request: "NEXT 0" },
+  Step { who: "lee", request: "PAUSE r1 replan" },
+  Step { who: "lee", request: "REMOVE r1 a" },
+  Step { who: "lee", request: "RESUME r1" },
+]
+
+fn Model.listing(edit self) -> Text { "{@answer("lee", "RACK r1")}\n{@answer("lee", "STOPS")}" }
+
 // Takes the steps until one isn't confirmed. Returns each listing that the rack may then have.
 fn take_steps(steps: [Step]) -> List<Text> {
   var model = Model {}
   for step in steps {
-    before = model.answer("lee", "RACK r1")
+    before = model.listing()
     expected = model.answer(step.who, step.request)
     reply = send(step.who, step.request, 10s)
     if reply == expected { continue }
@@ -299,27 +364,33 @@ fn take_steps(steps: [Step]) -> List<Text> {
     expect Sim.has_faults()
     if reply is "ERR not_saved" | "ERR not_signed_in" { return [before] }
     expect reply is "" | "ERR maybe_saved"
-    return [before, model.answer("lee", "RACK r1")]
+    return [before, model.listing()]
   }
 
-  [model.answer("lee", "RACK r1")]
+  [model.listing()]
 }
 
 // Offers last a day here and the clock doesn't jump, so none lapses and the answer is exact.
-test "whatever fails, a confirmed change is kept, and one that's not_saved isn't made" {
+fn expect_changes_kept(steps: [Step]) {
   scenarios.run(main.main, settings: crew_settings() + ["--accept-within", "24h"], () => {
     connect(["lee", "ann"])
-    listings = simulate(except: [:clock_jump], () => take_steps(shift))
+    listings = simulate(except: [:clock_jump], () => take_steps(steps))
 
     // A plain restart shows a change that was written but never synced, and a power loss hides it.
     start([])
     reconnect(["lee"])
-    listing = send("lee", "RACK r1")
+    listing = send("lee", "RACK r1\nSTOPS")
     expect listings.has(listing)
 
     power_loss()
     start([])
     reconnect(["lee"])
-    expect send("lee", "RACK r1") == listing
+    expect send("lee", "RACK r1\nSTOPS") == listing
   })
 }
+
+test "whatever fails, a confirmed change is kept, and one that's not_saved isn't made" {
+  expect_changes_kept(shift)
+}
+
+test "so it is for parks and pauses" { expect_changes_kept(stopped_shift) }

@@ -9,11 +9,15 @@ pub data Entry {
   weight: Int,
   stage: Stage = :waiting,
   technician: Text = "",
+  reason: Text = "",
 }
 
-pub type Stage = waiting | offered | accepted | mounted
+pub type Stage = waiting | offered | accepted | mounted | parked
 
-pub data Model { line: List<Entry> = [] }
+// `pauses` has "who reason" for each rack that's paused.
+pub data Model { line: List<Entry> = [], pauses: Map<Text, Text> = Map() }
+
+fn is_lead(who: Str) -> Bool { who == "lee" }
 
 pub fn Entry.text(self) -> Text { "{@item} {@bottom}-{@top} {@weight}" }
 
@@ -54,13 +58,18 @@ pub fn Model.answer(edit self, who: Str, request: Str) -> Text {
     }
     ["NEXT", _] => @next(who)
     ["RACK", rack] => @list(rack)
+    ["PAUSE", rack, reason] => @pause(who, rack, reason)
+    ["RESUME", rack] => @resume(rack)
+    ["STOPS"] => @stops()
     [verb, rack, item, ..] => {
-      if not @line.any(entry => entry.rack == rack) { return "ERR no_such_rack" }
+      if not @has_rack(rack) { return "ERR no_such_rack" }
       at = @line.find_where(entry => entry.rack == rack and entry.item == item)
         else return "ERR no_such_item"
       match verb {
         "REMOVE" => @remove(at)
         "RECALL" => @recall(words[3], at)
+        "PARK" => @park(who, words[3], at)
+        "UNPARK" => @unpark(who, at)
         else => @report(who, verb, at)
       }
     }
@@ -69,6 +78,10 @@ pub fn Model.answer(edit self, who: Str, request: Str) -> Text {
 }
 
 fn number(word: Str?) -> Int { word?.to_int() else panic("that isn't a number") }
+
+fn Model.has_rack(self, rack: Str) -> Bool {
+  @pauses.has(rack) or @line.any(entry => entry.rack == rack)
+}
 
 fn Model.plan(edit self, added: Entry) -> Text {
   if @line.any(entry => entry.rack == added.rack and entry.item == added.item) {
@@ -85,6 +98,7 @@ fn Model.plan(edit self, added: Entry) -> Text {
 
 fn Model.is_available(self, job: Entry) -> Bool {
   job.stage is :waiting
+    and not @pauses.has(job.rack)
     and @line.filter(entry => entry.is_heavier_and_below(job)).all(entry => entry.stage is :mounted)
     and @line.filter(entry => entry.is_held()).all(entry => not entry.collides_with(job))
 }
@@ -102,10 +116,11 @@ fn Model.next(edit self, who: Str) -> Text {
 fn Model.list(self, rack: Str) -> Text {
   rows = @line.filter(entry => entry.rack == rack).map(entry => {
     who: Text = if entry.stage is :waiting { "" } else { " {entry.technician}" }
-    "{entry.text()} {entry.stage.name}{who}"
+    why: Text = if entry.stage is :parked { " {entry.reason}" } else { "" }
+    "\n{entry.text()} {entry.stage.name}{who}{why}"
   })
 
-  if rows.is_empty() { "ERR no_such_rack" } else { "OK {rows.size}\n{rows.join("\n")}" }
+  if @has_rack(rack) { "OK {rows.size}{rows.join("")}" } else { "ERR no_such_rack" }
 }
 
 fn Model.report(edit self, who: Str, verb: Str, at: Size) -> Text {
@@ -134,4 +149,51 @@ fn Model.recall(edit self, holder: Str, at: Size) -> Text {
   if job.technician != holder { return "ERR not_theirs" }
   job.stage = :waiting
   "OK"
+}
+
+fn Model.park(edit self, who: Str, reason: Str, at: Size) -> Text {
+  edit job = @line[at]
+  is_theirs = job.technician == who and job.stage is :offered | :accepted | :parked
+  if not is_theirs and not is_lead(who) { return "ERR not_yours" }
+  if not is_theirs and job.is_held() { return "ERR in_progress" }
+  if job.stage is :mounted { return "ERR already_mounted" }
+  job = Entry { ..job, stage: :parked, technician: who, reason }
+  "OK"
+}
+
+fn Model.unpark(edit self, who: Str, at: Size) -> Text {
+  edit job = @line[at]
+  if job.stage is not :parked { return "ERR not_parked" }
+  if not (is_lead(who) or job.technician == who) { return "ERR not_yours" }
+  job.stage = :waiting
+  "OK"
+}
+
+fn Model.pause(edit self, who: Str, rack: Str, reason: Str) -> Text {
+  if not @has_rack(rack) { return "ERR no_such_rack" }
+  @pauses[rack] = "{who} {reason}"
+  for edit entry in @line {
+    if entry.rack == rack and entry.stage is :offered { entry.stage = :waiting }
+  }
+
+  "OK"
+}
+
+fn Model.resume(edit self, rack: Str) -> Text {
+  if not @has_rack(rack) { return "ERR no_such_rack" }
+  if @pauses.swap_remove(rack) is none { "ERR not_paused" } else { "OK" }
+}
+
+fn Model.stops(self) -> Text {
+  var rows = List<Text>()
+  for rack in Set.of(@pauses.keys() + @line.map(entry => entry.rack)).keys().sorted() {
+    waiting = @line.filter(entry => entry.rack == rack and entry.stage is :waiting)
+    if @pauses.get(rack) is some(pause) { rows.push("\npaused {rack} {pause} {waiting.size}") }
+    for job in @line.filter(entry => entry.rack == rack and entry.stage is :parked) {
+      count = waiting.count(entry => job.is_heavier_and_below(entry))
+      rows.push("\nparked {rack} {job.item} {job.technician} {job.reason} {count}")
+    }
+  }
+
+  "OK {rows.size}{rows.join("")}"
 }
