@@ -21,7 +21,13 @@ type Floor {
 data Hands { technician: Text, job: Entry }
 
 // What the lead has to do.
-type Chore = add(Entry) | remove(Entry) | recall(technician: Text, job: Entry)
+type Chore =
+  | add(Entry)
+  | remove(Entry)
+  | recall(technician: Text, job: Entry)
+  | unpark(Entry)
+  | pause(rack: Text)
+  | resume(rack: Text)
 
 shared port Site = Floor {
   add_to_plan,
@@ -120,14 +126,19 @@ fn plan_racks(random_items: Size) {
   plan_rack("r2", List.filled_by(random_items, _ => any_shape()))
 }
 
-// The lead adds some items late, and tries to remove one of the first ones.
+// The lead adds some items late, and tries to remove one of the first ones. A rack may be paused
+// meanwhile.
 fn add_any_chores() {
+  paused: List<Text> = sim.one_of([[], ["r1"], ["r2"]])
+  for rack in paused { Site.add_chore(:pause(rack)) }
   for i in 0..Sim.below(4) {
     (bottom, top, weight) = any_shape()
     late = Entry { rack: sim.one_of(["r1", "r2"]), item: "late{i}", bottom, top, weight }
     Site.add_chore(:add(late))
     if i == 1 { Site.add_chore(:remove(sim.one_of(Site.planned()))) }
   }
+
+  for rack in paused { Site.add_chore(:resume(rack)) }
 }
 
 // Returns none if there's no clear answer, after connecting again as a handheld would.
@@ -148,7 +159,7 @@ fn request(who: Str, line: Str) -> Text? {
 // ## The technicians
 
 // What a technician has to do next.
-type Errand = ask | accept(Entry) | mount(Entry) | give_back(Entry) | stay_away(Entry)
+type Errand = ask | accept(Entry) | mount(Entry) | give_back(Entry) | park(Entry) | stay_away(Entry)
 
 // A technician may hear that an item is gone only if the lead has asked to remove it.
 fn is_gone(job: Entry, reply: Str) -> Bool {
@@ -156,7 +167,8 @@ fn is_gone(job: Entry, reply: Str) -> Bool {
 }
 
 // Returns the next errand, which is the same one if the server didn't answer. A technician
-// sometimes answers an offer late, loses the connection, gives a job back or walks away from one.
+// sometimes answers an offer late, loses the connection, or else gives a job back, parks it or
+// walks away from it.
 fn run_errand(who: Str, errand: Errand) -> Errand {
   match errand {
     :ask => {
@@ -185,6 +197,14 @@ fn run_errand(who: Str, errand: Errand) -> Errand {
         or (Sim.has_faults() and (reply == "ERR not_yours" or is_gone(job, reply)))
       :ask
     }
+    :park(job) => {
+      reply = request(who, "PARK {job.rack} {job.item} no-rails") else return errand
+
+      // After a fault, an earlier try may have worked, and the lead may then have removed the item.
+      expect reply == "OK" or (is_gone(job, reply) and Sim.has_faults())
+      Site.add_chore(:unpark(job))
+      :ask
+    }
     :stay_away(job) => {
       wait(500ms)
       if Site.has_chore(:recall(who, job)) { errand } else { :ask }
@@ -203,9 +223,14 @@ fn work_on(who: Str, job: Entry) -> Errand {
   is_mounted = Sim.below(5) < 4
   Site.end(who, is_mounted)
   if is_mounted { return :mount(job) }
-  if Sim.below(2) == 0 { return :give_back(job) }
-  Site.add_chore(:recall(who, job))
-  :stay_away(job)
+  match Sim.below(3) {
+    0 => :give_back(job)
+    1 => :park(job)
+    else => {
+      Site.add_chore(:recall(who, job))
+      :stay_away(job)
+    }
+  }
 }
 
 // ## The lead
@@ -241,6 +266,15 @@ fn do_chore(chore: Chore) -> Bool {
         expect is_already_recalled(repeated)
       }
     }
+    :unpark(job) => {
+      reply = request("lee", "UNPARK {job.rack} {job.item}") else return false
+      expect reply == "OK"
+        or is_gone(job, reply)
+        or (reply == "ERR not_parked" and Sim.has_faults())
+    }
+    // These two are only set when nothing fails.
+    :pause(rack) => expect send("lee", "PAUSE {rack} replan") == "OK"
+    :resume(rack) => expect send("lee", "RESUME {rack}") == "OK"
   }
 
   true
