@@ -1,5 +1,6 @@
 // Runs the built server at its largest sizes: 300 technicians fill racks of 200 items, which have
 // the longest names. The server is then killed, and has to come back with every item mounted.
+// Before they start, the lead parks every job and pauses every rack, and then undoes it all.
 //
 // The test runner starts this in an empty folder, and sets PROGRAM and PORT.
 import exec
@@ -71,6 +72,28 @@ fn plan_racks(edit lead: listener.Connection) {
   }
 }
 
+fn stop_and_restart_work(edit lead: listener.Connection) {
+  reason = "r".repeat(64)
+  racks = List.filled_by(rack_count, rack => rack.zero_pad(64))
+  items = List.filled_by(items_per_rack, item => item.zero_pad(64))
+  for rack in racks {
+    expect_reply(edit lead, "PAUSE {rack} {reason}", "OK")
+    for item in items { expect_reply(edit lead, "PARK {rack} {item} {reason}", "OK") }
+  }
+
+  expect_reply(edit lead, "STOPS", "OK {rack_count * (1 + items_per_rack)}")
+  for rack in racks {
+    for stopped in ["paused {rack}"] + items.map(item => "parked {rack} {item}") {
+      if read_reply(edit lead) != "{stopped} lee {reason} 0" { panic("a wrong line of STOPS") }
+    }
+  }
+
+  for rack in racks {
+    for item in items { expect_reply(edit lead, "UNPARK {rack} {item}", "OK") }
+    expect_reply(edit lead, "RESUME {rack}", "OK")
+  }
+}
+
 shared port Progress = Tally { add_mounted, is_finished }
 type Tally { mounted: Int = 0 }
 
@@ -107,6 +130,7 @@ fn main() {
   port = settings.port("PORT") else panic("PORT isn't set")
   server = start_server(port)
   as_member(port, "lee", lead => plan_racks(edit lead))
+  as_member(port, "lee", lead => stop_and_restart_work(edit lead))
 
   with Progress = Tally {} {
     shifts = tasks.map_index(
