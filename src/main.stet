@@ -15,10 +15,15 @@ claim never uses State.remove except [talk.respond]
 claim never uses State.recall except [talk.respond]
 claim never uses State.report except [talk.respond]
 claim never uses State.assign except [talk.respond]
+claim never uses State.park except [talk.respond]
+claim never uses State.unpark except [talk.respond]
+claim never uses State.pause except [talk.respond]
+claim never uses State.resume except [talk.respond]
 
-// A job isn't reported on or handed out until the same change has ended the lapsed offers.
+// A job isn't reported on, parked or handed out until the same change has ended the lapsed offers.
 claim before State.assign(_, _, _) inside Dispatcher.change { State.end_lapsed_offers called }
 claim before State.report(_, _, _, _, _) inside Dispatcher.change { State.end_lapsed_offers called }
+claim before State.park(_, _, _, _, _) inside Dispatcher.change { State.end_lapsed_offers called }
 
 type AcceptTime = Duration where 1s <= it <= 24h, "has to be from 1s to 24h"
 

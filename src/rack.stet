@@ -140,6 +140,12 @@ pub fn Rack.recall(edit self, at: Size, holder: Name) {
 // Sets a job aside. It stays in the list, so it keeps its place and holds back lighter gear above.
 pub fn Rack.park(edit self, at: Size, member: Member, reason: Name) {
   require at < @jobs.size
+  claim succeeds == may_park((old @jobs)[at], member)
+  claim if succeeds {
+    only_status_changed(old @jobs, @jobs, at) and is_parked_as(@jobs[at], member.name, reason)
+  } else {
+    @jobs == old @jobs
+  }
 
   if @jobs[at].refusal_to_park(member) is some(refusal) { fail refusal }
   @jobs[at].status = :parked(Stop { who: member.name, reason })
@@ -147,6 +153,12 @@ pub fn Rack.park(edit self, at: Size, member: Member, reason: Name) {
 
 pub fn Rack.unpark(edit self, at: Size, member: Member) {
   require at < @jobs.size
+  claim succeeds == may_unpark((old @jobs)[at], member)
+  claim if succeeds {
+    only_status_changed(old @jobs, @jobs, at) and @jobs[at].status is :waiting
+  } else {
+    @jobs == old @jobs
+  }
 
   :parked(stop) = @jobs[at].status else fail Refusal.not_parked
   if stop.who != member.name and not member.is_lead { fail Refusal.not_yours }
@@ -165,6 +177,8 @@ pub fn Rack.remove(edit self, at: Size) {
 
 // Stops offers, and ends those that are open. Accepted jobs stay with their holders.
 pub fn Rack.pause(edit self, stop: Stop) {
+  claim @paused == stop and only_offers_ended(old @jobs, @jobs)
+
   @jobs = @jobs.map(job => if job.status is :offered(_, _) {
     Job { ..job, status: :waiting }
   } else {
@@ -175,6 +189,9 @@ pub fn Rack.pause(edit self, stop: Stop) {
 }
 
 pub fn Rack.resume(edit self) {
+  claim succeeds == (old @paused is not none)
+  claim @paused is none and @jobs == old @jobs
+
   if @paused is none { fail Refusal.not_paused }
   @paused = none
 }
@@ -247,6 +264,20 @@ pub spec fn is_as_reported(job: Job, technician: Name, report: Report) -> Bool {
   }
 }
 
+pub spec fn may_park(job: Job, member: Member) -> Bool {
+  is_held_by(job, member.name)
+    or may_unpark(job, member)
+    or (member.is_lead and job.status is :waiting)
+}
+
+pub spec fn may_unpark(job: Job, member: Member) -> Bool {
+  job.status is :parked(stop) and (member.is_lead or stop.who == member.name)
+}
+
+pub spec fn is_parked_as(job: Job, who: Name, reason: Name) -> Bool {
+  job.status is :parked(stop) and stop.who == who and stop.reason == reason
+}
+
 pub spec fn only_status_changed(before: [Job], after: [Job], at: Int) -> Bool {
   after.size == before.size and every i, job in before {
     if i == at {
@@ -264,6 +295,16 @@ pub spec fn is_lapsed(job: Job, window: OfferWindow) -> Bool {
 pub spec fn only_lapsed_offers_ended(before: [Job], after: [Job], window: OfferWindow) -> Bool {
   after.size == before.size and every i, job in before {
     if is_lapsed(job, window) {
+      after[i] == Job { ..job, status: :waiting }
+    } else {
+      after[i] == job
+    }
+  }
+}
+
+pub spec fn only_offers_ended(before: [Job], after: [Job]) -> Bool {
+  after.size == before.size and every i, job in before {
+    if job.status is :offered(_, _) {
       after[i] == Job { ..job, status: :waiting }
     } else {
       after[i] == job

@@ -6,8 +6,9 @@ import ./crew { Member }
 import ./gear { Item, Name }
 import ./job { Job, OfferWindow, Report, Stop }
 import ./rack {
-  Holdup, is_as_reported, is_held, is_held_by, is_lapsed, is_safe_to_offer, may_add, may_report,
-  only_lapsed_offers_ended, only_status_changed, Rack,
+  Holdup, is_as_reported, is_held, is_held_by, is_lapsed, is_parked_as, is_safe_to_offer, may_add,
+  may_park, may_report, may_unpark, only_lapsed_offers_ended, only_offers_ended,
+  only_status_changed, Rack,
 }
 import ./refusal { Refusal }
 
@@ -23,6 +24,14 @@ data RackIndexes {
 
 RackIndexes is store.Indexes<Name, Rack> {
   fn add_keys(edit self, _name: Name, rack: Rack) {
+    claim every time: Moment {
+      if is_oldest_offer(rack, time) { @oldest_offer.has(time) }
+    }
+
+    claim every time: Moment {
+      if is_newest_offer(rack, time) { @newest_offer.has(time) }
+    }
+
     if rack.first_available() is some(at) { @available.add(rack.jobs[at].place) }
 
     add_holders(edit @holder, rack.jobs)
@@ -30,6 +39,17 @@ RackIndexes is store.Indexes<Name, Rack> {
     if rack.newest_offer() is some(time) { @newest_offer.add(time) }
     if rack.has_holdup() { @has_holdup.add(true) }
   }
+}
+
+// These are opaque because the proofs about the two indexes get lost if they look inside a rack.
+spec fn is_oldest_offer(rack: Rack, time: Moment) -> Bool {
+  opaque
+  rack.oldest_offer() == time
+}
+
+spec fn is_newest_offer(rack: Rack, time: Moment) -> Bool {
+  opaque
+  rack.newest_offer() == time
 }
 
 // This is a function of its own because a proof can't follow `all_by` if `add_keys` has a loop.
@@ -57,13 +77,17 @@ pub State is saved_state.Stored {
   fn rules(before: State, after: State, edit _tx: saved_state.Tx) {
     proved require if before.is_valid() { after.is_valid() }
     proved require after.keeps_places(before)
+    proved require if before.is_valid() { after.starts_no_stopped_job(before) }
   }
 }
 
 pub const database = saved_state.Database<State>.new()
 
 pub fn State.rack(self, name: Name) -> Rack {
-  claim if succeeds { result.jobs == @jobs_in(name) } else { @jobs_in(name).is_empty() }
+  claim succeeds == @has_rack(name)
+  claim if succeeds {
+    result.jobs == @jobs_in(name) and result.paused == @pause_of(name)
+  }
 
   @racks.get(name) else fail Refusal.no_such_rack
 }
@@ -122,7 +146,7 @@ pub fn State.holdups(self) -> List<Holdup> {
 
 // Adds the items to a rack, which may be new, and puts them at the end of the line in this order.
 pub fn State.plan(edit self, rack_name: Name, items: [Item]) {
-  claim @differs_only_in(old self, rack_name)
+  claim @differs_only_in(old self, rack_name) and @keeps_pauses(old self)
   claim succeeds == may_add_all((old self).jobs_in(rack_name), items)
   claim if succeeds {
     is_extended((old self).jobs_in(rack_name), @jobs_in(rack_name), items, old @next_place)
@@ -135,6 +159,7 @@ pub fn State.plan(edit self, rack_name: Name, items: [Item]) {
   var rack = @racks.get(rack_name) else Rack.new()
   for done, item in items {
     invariant @next_place == old @next_place + done
+    invariant rack.paused == (old self).pause_of(rack_name)
     invariant is_extended((old self).jobs_in(rack_name), rack.jobs, items[..done], old @next_place)
     invariant may_add_all((old self).jobs_in(rack_name), items[..done])
 
@@ -213,10 +238,29 @@ pub fn State.recall(edit self, rack_name: Name, item: Name, holder: Name) {
 }
 
 pub fn State.park(edit self, rack_name: Name, item: Name, member: Member, reason: Name) {
+  spec before = (old self).jobs_in(rack_name)
+  claim succeeds == (position(before, item) is some(at) and may_park(before[at], member))
+  claim if succeeds and position(before, item) is some(at) {
+    @only_status_changed(old self, rack_name, at)
+      and is_parked_as(@jobs_in(rack_name)[at], member.name, reason)
+  }
+
+  claim if fails { identical(self, old self) }
+  claim if (old self).is_valid() { @is_valid() }
+
   @edit_job(rack_name, item, (rack, at) => rack.park(at, member, reason))
 }
 
 pub fn State.unpark(edit self, rack_name: Name, item: Name, member: Member) {
+  spec before = (old self).jobs_in(rack_name)
+  claim succeeds == (position(before, item) is some(at) and may_unpark(before[at], member))
+  claim if succeeds and position(before, item) is some(at) {
+    @only_status_changed(old self, rack_name, at) and @jobs_in(rack_name)[at].status is :waiting
+  }
+
+  claim if fails { identical(self, old self) }
+  claim if (old self).is_valid() { @is_valid() }
+
   @edit_job(rack_name, item, (rack, at) => rack.unpark(at, member))
 }
 
@@ -227,6 +271,8 @@ pub fn State.remove(edit self, rack_name: Name, item: Name) {
     @jobs_in(rack_name) == before[..at] + before[at + 1..]
   }
 
+  claim if succeeds { @is_kept_just_if_in_use(rack_name) }
+  claim @keeps_pauses(old self)
   claim @differs_only_in(old self, rack_name) and @next_place == old @next_place
   claim if fails { identical(self, old self) }
   claim if (old self).is_valid() { @is_valid() }
@@ -235,10 +281,29 @@ pub fn State.remove(edit self, rack_name: Name, item: Name) {
 }
 
 pub fn State.pause(edit self, rack_name: Name, stop: Stop) {
+  claim succeeds == (old self).has_rack(rack_name)
+  claim if succeeds {
+    @pause_of(rack_name) == stop
+      and only_offers_ended((old self).jobs_in(rack_name), @jobs_in(rack_name))
+  }
+
+  claim @differs_only_in(old self, rack_name) and @next_place == old @next_place
+  claim if fails { identical(self, old self) }
+  claim if (old self).is_valid() { @is_valid() }
+
   @edit_rack(rack_name, rack => rack.pause(stop))
 }
 
-pub fn State.resume(edit self, rack_name: Name) { @edit_rack(rack_name, rack => rack.resume()) }
+pub fn State.resume(edit self, rack_name: Name) {
+  claim succeeds == ((old self).pause_of(rack_name) is not none)
+  claim @pause_of(rack_name) is none and @jobs_in(rack_name) == (old self).jobs_in(rack_name)
+  claim if succeeds { @is_kept_just_if_in_use(rack_name) }
+  claim @differs_only_in(old self, rack_name) and @next_place == old @next_place
+  claim if fails { identical(self, old self) }
+  claim if (old self).is_valid() { @is_valid() }
+
+  @edit_rack(rack_name, rack => rack.resume())
+}
 
 // Gives `apply` the rack and the item's position in it.
 fn State.edit_job(
@@ -272,8 +337,8 @@ pub fn State.racks_with_lapsed_offers(self, window: OfferWindow) -> Set<Name> {
 }
 
 fn State.racks_with_offers_through(self, time: Moment) -> List<Name> {
-  claim every name: Name {
-    if @racks.row(name) is some(rack) and rack.oldest_offer() is some(at) and at <= time {
+  claim every name: Name, at: Moment {
+    if @racks.row(name) is some(rack) and is_oldest_offer(rack, at) and at <= time {
       result.has(name)
     }
   }
@@ -282,8 +347,8 @@ fn State.racks_with_offers_through(self, time: Moment) -> List<Name> {
 }
 
 fn State.racks_with_offers_after(self, time: Moment) -> List<Name> {
-  claim every name: Name {
-    if @racks.row(name) is some(rack) and rack.newest_offer() is some(at) and at > time {
+  claim every name: Name, at: Moment {
+    if @racks.row(name) is some(rack) and is_newest_offer(rack, at) and at > time {
       result.has(name)
     }
   }
@@ -297,7 +362,7 @@ pub fn State.end_lapsed_offers(edit self, window: OfferWindow) {
     only_lapsed_offers_ended((old self).jobs_in(name), @jobs_in(name), window)
   }
 
-  claim @next_place == old @next_place
+  claim @next_place == old @next_place and @keeps_pauses(old self)
   claim if (old self).is_valid() { @is_valid() }
 
   names = @racks_with_lapsed_offers(window)
@@ -309,6 +374,8 @@ pub fn State.end_lapsed_offers(edit self, window: OfferWindow) {
         only_lapsed_offers_ended((old self).jobs_in(each), @jobs_in(each), window)
       }
     }
+
+    invariant @keeps_pauses(old self)
 
     _ = @racks.update(name, rack => rack.end_lapsed_offers(window))
   }
@@ -323,6 +390,12 @@ spec fn State.jobs_in(self, rack_name: Name) -> [Job] {
 
 spec fn State.pause_of(self, rack_name: Name) -> Stop? {
   if @racks.row(rack_name) is some(rack) { rack.paused } else { none }
+}
+
+spec fn State.has_rack(self, rack_name: Name) -> Bool { @racks.row(rack_name) is not none }
+
+spec fn State.is_kept_just_if_in_use(self, rack_name: Name) -> Bool {
+  @has_rack(rack_name) == (@jobs_in(rack_name).size > 0 or @pause_of(rack_name) is not none)
 }
 
 spec fn State.may_offer(self, rack_name: Name, job: Job) -> Bool {
@@ -388,6 +461,25 @@ spec fn State.keeps_places(self, before: State) -> Bool {
   }
 }
 
+// Nobody comes to hold a job that was parked. In a rack that was or is paused, a job is only held
+// if the same technician had already accepted it.
+spec fn State.starts_no_stopped_job(self, before: State) -> Bool {
+  every rack: Name {
+    every job in @jobs_in(rack) {
+      if is_held(job) {
+        any was in before.jobs_in(rack) {
+          was.item == job.item
+            and if before.pause_of(rack) is none and @pause_of(rack) is none {
+              was.status is not :parked(_)
+            } else {
+              was.status is :accepted(_) and was.status == job.status
+            }
+        }
+      }
+    }
+  }
+}
+
 spec fn State.is_free(self, technician: Name) -> Bool {
   every rack: Name {
     every job in @jobs_in(rack) { not is_held_by(job, technician) }
@@ -412,8 +504,14 @@ spec fn position(jobs: [Job], item: Name) -> Int? { jobs.find_where(job => job.i
 
 spec fn State.differs_only_in(self, before: State, rack_name: Name) -> Bool {
   every other: Name {
-    if other != rack_name { @jobs_in(other) == before.jobs_in(other) }
+    if other != rack_name {
+      @jobs_in(other) == before.jobs_in(other) and @pause_of(other) == before.pause_of(other)
+    }
   }
+}
+
+spec fn State.keeps_pauses(self, before: State) -> Bool {
+  every rack: Name { @pause_of(rack) == before.pause_of(rack) }
 }
 
 // Nothing in any rack has changed but the status of this one job.
@@ -421,6 +519,7 @@ spec fn State.only_status_changed(self, before: State, rack_name: Name, at: Int)
   @differs_only_in(before, rack_name)
     and only_status_changed(before.jobs_in(rack_name), @jobs_in(rack_name), at)
     and @next_place == before.next_place
+    and @keeps_pauses(before)
 }
 
 // The items fit in the rack, each could be added by itself, and no two have the same name.

@@ -58,7 +58,7 @@ fn respond(
   member: Member,
   request: Request,
 ) -> Text {
-  // Only a lead plans, removes or recalls, and each change is the one that was asked for.
+  // Only a lead plans, removes, recalls, pauses or resumes, and each change is the one asked for.
   claim before State.plan(_, rack, items) {
     member.is_lead and request is :plan(asked, planned) and asked == rack and planned == items
   }
@@ -68,9 +68,23 @@ fn respond(
     member.is_lead and request == :recall(rack, item, holder)
   }
 
+  claim before State.pause(_, rack, stop) {
+    member.is_lead and stop.who == member.name and request == :pause(rack, stop.reason)
+  }
+
+  claim before State.resume(_, rack) { member.is_lead and request == :resume(rack) }
+
   // A technician only ever acts in the name that they signed in with.
   claim before State.report(_, rack, item, technician, report) {
     technician == member.name and request == :report(rack, item, report)
+  }
+
+  claim before State.park(_, rack, item, by, reason) {
+    identical(by, member) and request == :park(rack, item, reason)
+  }
+
+  claim before State.unpark(_, rack, item, by) {
+    identical(by, member) and request == :unpark(rack, item)
   }
 
   claim before State.assign(_, technician, _) { technician == member.name and request is :next(_) }
@@ -85,6 +99,10 @@ fn respond(
   claim if succeeds and request is :remove(_, _) { State.remove returned _ }
   claim if succeeds and request is :recall(_, _, _) { State.recall returned _ }
   claim if succeeds and request is :report(_, _, _) { State.report returned _ }
+  claim if succeeds and request is :park(_, _, _) { State.park returned _ }
+  claim if succeeds and request is :unpark(_, _) { State.unpark returned _ }
+  claim if succeeds and request is :pause(_, _) { State.pause returned _ }
+  claim if succeeds and request is :resume(_) { State.resume returned _ }
 
   if request.needs_lead() and not member.is_lead { fail Refusal.leads_only }
 
