@@ -2,7 +2,8 @@
 
 A TCP server that hands rack-mounting jobs to technicians' handhelds. A lead plans each rack, and the
 handhelds wait in line. A job is handed out only once every heavier item below it is mounted, and
-while nobody has a job whose span overlaps or touches it. Each change is on disk before its reply.
+while nobody has a job whose span overlaps or touches it. A job that can't be done can be parked, and
+a lead can pause a rack. Each change is on disk before its reply.
 
 ## Running it
 `stet build` writes tmp/main. Give each person a random token of at least 16 bytes, and not these:
@@ -11,7 +12,8 @@ while nobody has a job whose span overlaps or touches it. Each change is on disk
 
 `--lead` can be repeated, and `--accept-within 45s` changes the 30 seconds that an offer stays open.
 The data is kept in the folder that `DATA` names, or in ./data. The connection isn't encrypted, so
-use a private network or a TLS proxy.
+use a private network or a TLS proxy. Data from before parks and pauses still opens, but once either
+has been used, going back to a release without them takes a backup.
 
 Here is a session, as in `nc 127.0.0.1 7000`. The lines marked `>` are the ones to type.
 
@@ -34,8 +36,8 @@ Here is a session, as in `nc 127.0.0.1 7000`. The lines marked `>` are the ones 
 
 ## The protocol
 A request is one line of words, and replies come in the order of the requests. A name is 1 to 64
-printable ASCII characters with no spaces. A span such as `3-4` includes both ends, and its units
-run from 1, at the bottom, to 1000. A weight is in whole grams, up to 10000000.
+printable ASCII characters with no spaces, and so is a reason. A span such as `3-4` includes both
+ends, and its units run from 1, at the bottom, to 1000. A weight is in whole grams, up to 10000000.
 
 | Request | What it does | Reply |
 |-|-|-|
@@ -44,7 +46,10 @@ run from 1, at the bottom, to 1000. A weight is in whole grams, up to 10000000.
 | `ACCEPT rack item` | Accepts your offer. Don't start work before the `OK`. | `OK` |
 | `MOUNTED rack item` | Reports your accepted job mounted. | `OK` |
 | `RETURN rack item` | Gives your job back, accepted or not. | `OK` |
-| `RACK rack` | Lists a rack's jobs. | `OK n`, and n lines of `item span weight status [technician]` |
+| `PARK rack item reason` | Sets your job aside, accepted or not, and frees you. A lead may also park a waiting job. A parked job is never offered, and lighter gear above it still waits. Whoever parked it, or a lead, may park it again, which replaces the name and reason. | `OK`. Otherwise a technician gets `ERR not_yours`, and a lead `ERR in_progress` or `ERR already_mounted` |
+| `UNPARK rack item` | Makes a parked job wait again, in its original place in line. It's for whoever parked it, or a lead. | `OK`, or `ERR not_parked`, or else `ERR not_yours` |
+| `RACK rack` | Lists a rack's jobs. | `OK n`, and n lines of `item span weight status [technician]`, or `item span weight parked who reason` |
+| `STOPS` | Lists what to chase, by rack name in ASCII order. A rack's pause comes first, and counts its waiting jobs. Its parked jobs follow in line order, and each counts the waiting jobs that are lighter and above it. | `OK n`, and n lines of `paused rack who reason count` or `parked rack item who reason count` |
 
 These are for leads only, and reply `OK`:
 
@@ -52,7 +57,14 @@ These are for leads only, and reply `OK`:
 |-|-|
 | `PLAN rack item span weight …` | Adds all of the items to the rack and to the end of the line, or none of them. Send a rack's whole list in one line, or a light item may go out before the server knows of a heavy one under it. A rack holds 200 items. |
 | `RECALL rack item technician` | Takes a job from that technician and puts it back in line, or gets `ERR not_theirs` if someone else has it by now. The technician isn't told, so check that they've stopped. |
-| `REMOVE rack item` | Forgets an item that nobody holds, whether it's waiting or mounted. |
+| `REMOVE rack item` | Forgets an item that nobody holds, whether it's waiting, parked or mounted. |
+| `PAUSE rack reason` | Stops offers in an existing rack, and ends those that aren't yet accepted. Accepted jobs stay with their holders, and every other request works as usual. Pausing again replaces the name and reason. The pause outlives the rack's last item, and covers items that are planned later. |
+| `RESUME rack` | Ends the pause, or gets `ERR not_paused`. Parked jobs stay parked, and an empty rack is forgotten. |
+
+**To correct an item,** a lead pauses its rack, removes the item, plans it and resumes. The pause
+keeps lighter gear from going out in between, and the item joins the end of the line. An accepted job
+is still in progress during a pause, so first recall the item itself, or a lighter one above it, or
+wait until it's finished. Otherwise `REMOVE` gets `ERR in_progress`, or `PLAN` gets `ERR too_late`.
 
 A refused request gets `ERR reason` and changes nothing. src/refusal.stet lists the reasons. Accepting
 an offer too late gets `ERR not_yours`. If the disk fails or memory is full, the reply is
@@ -62,51 +74,65 @@ request again. The server closes the connection after a failed sign-in, an unkno
 
 ## What's proved
 Of every state that's saved, whichever change made it (src/rack.stet, and `rules` in src/state.stet):
-- No job is offered or accepted while a heavier item below it is unmounted.
+- No job is offered or accepted while a heavier item below it is unmounted, parked or not.
 - There's always a free unit between two jobs in progress in a rack.
 - A technician holds at most one job, in all the racks.
 - No two items in a rack have the same name, and no two jobs have the same place in line. A new job
   goes behind all earlier ones, and no job ever changes its place.
-- A rack never gets stuck: if nobody holds a job in it and any is waiting, one can be offered.
+- No change hands out a parked job. A paused rack has no offers, and a job is only held there by a
+  technician who had accepted it before the pause.
+- A rack only stands still for a pause or a parked job: if it isn't paused, nobody holds a job in it
+  and any is waiting with no heavier item parked below, one can be offered.
 
 Of each change (src/state.stet and src/rack.stet):
-- A technician who has no job is offered the first one in the whole line that's safe, whenever there
-  is one. One who has a job gets that one again.
-- A report, a recall or a removal changes the item that it names, and nothing else in any rack.
+- A technician who has no job is offered the first one in the whole line that's safe, and is neither
+  parked nor in a paused rack, whenever there is one. One who has a job gets that one again.
+- A report, a recall, a removal, a park or an unpark changes the item that it names, and nothing else
+  in any rack.
 - `ACCEPT` and `RETURN` work for the job's holder and nobody else, and `MOUNTED` only for the
   technician who accepted it. The job is then accepted or mounted in their name, or is waiting.
 - A recall works just if the technician that it names holds the job, and nobody else loses theirs.
   A removal works just if nobody holds the job.
+- `PARK` works just for the job's holder, for whoever parked it, and for a lead if it's waiting or
+  parked. The job is then parked with their name and reason. `UNPARK` works just on a parked job, for
+  whoever parked it or a lead, and the job is then waiting.
+- `PAUSE` works just if the rack exists. It ends that rack's offers, and touches no other job.
+  `RESUME` works just if the rack is paused, and touches no job. Nothing else changes a pause.
+- A removal or a `RESUME` forgets the rack just if it leaves neither an item nor a pause.
 - A plan adds all of its items in order, or none. It's refused just if a name is repeated, the rack
   would have over 200 items, or an item would go under a lighter one that's in progress.
 - Given the time that an offer stays open, every lapsed offer is ended, and no other job is touched.
-- A job that's given back, recalled or found to have lapsed is at once safe to offer again.
+- A job that's given back, recalled or found to have lapsed is at once safe to offer again, though
+  in a paused rack it waits.
 
 Of each request, once it has been parsed (src/talk.stet and src/main.stet):
-- Only a lead's request plans, removes or recalls. A report or an offer is in the name of whoever
-  signed in, and a change gets the rack, items and holder that the request gave.
+- Only a lead's request plans, removes, recalls, pauses or resumes. A report, an offer, a park, an
+  unpark or a pause is in the name of whoever signed in, and a change gets the rack, items, holder
+  and reason that the request gave.
 - The job that a technician already holds is looked up by their own name.
-- Lapsed offers are ended before any report or offer, in the same change.
+- Lapsed offers are ended before any report, park or offer, in the same change.
 - A request isn't confirmed unless the store has said that its change was saved.
 
 The proofs take the store's word for its tables, indexes and saving, and assume that the data was
 written by this server. They're about calls that return, and don't rule out a panic. At run time,
-the store also checks the weight order and the spacing whenever it saves a rack or loads one, and
-that nobody holds jobs in two racks.
+the store also checks the weight order, the spacing and that a paused rack has no offer whenever it
+saves a rack or loads one, and that nobody holds jobs in two racks.
 
 ## What's only tested
 The order of waiting handhelds and that they're woken, how long an offer stays open, who a token
-signs in and that it stays secret, who is a lead, the text of requests and replies, and that
-confirmed changes survive a crash.
-- src/main.tests has examples of each command, on a simulated network, disk and clock.
+signs in and that it stays secret, who is a lead, the text of requests and replies, which error a
+refusal gets, all that `STOPS` lists and counts, and that confirmed changes survive a crash.
+- src/main.tests has examples of each command, on a simulated network, disk and clock, and
+  src/stops.tests has one long example of parking and pausing.
 - src/histories.tests compares the server with a plain model: one request at a time, handhelds
   waiting in line, concurrent requests while offers lapse, and each kind of change while something
   fails.
-- src/crews.tests checks spacing and weight order at every step of simulated crews, whose lead
-  plans, recalls and removes as they work. `stet test --thorough` tries each single crash, power
-  failure and disk fault in the part of a shift that has faults. The three longest tests each have
-  the steps for about half of the usual 200 random runs.
-- test/run.stet has 300 technicians fill ten 200-item racks on the built server.
+- src/crews.tests checks spacing and weight order at every step of simulated crews, who park jobs,
+  and whose lead plans, recalls, removes, unparks and pauses as they work. `stet test --thorough`
+  tries each single crash, power failure and disk fault in the part of a shift that has faults. The
+  three longest tests each have the steps for about half of the usual 200 random runs.
+- test/run.stet parks, pauses and lists ten 200-item racks on the built server, and then has 300
+  technicians fill them.
 
 ## The code
 gear.stet, job.stet and rack.stet have the rules for one rack, and state.stet saves the racks and
