@@ -1,25 +1,29 @@
 # Notes
 
 ## Open questions about the spec
-- **Should a corrected item keep its place in line?** It's removed and planned again, so it goes to
-  the end of the line, and it waits even if it was parked.
-- **What does `RESUME` say of a rack that doesn't exist?** `ERR no_such_rack`, and not
-  `ERR not_paused`. So that's also the reply if it's repeated for a rack that was empty.
+- **Is it right to refuse a correction that clashes with a job in progress?** The ticket allows one
+  for an item in any state, but rules 1 and 2 come first. So it gets `ERR too_late` or
+  `ERR too_close`, even if that job is only offered, and the lead has to recall the job or wait.
+- **Should a holder have to hear that their job has moved?** They aren't told, as the ticket asks,
+  and `ACCEPT` has no figures. So they may work at the old span while its neighbors are handed out,
+  or report the job mounted at the new one. README.md has the lead tell them.
 
 ## Rules that must always hold
 A job is *in progress* from the moment it's offered until it's mounted, parked or back in line.
 
 1. I'm never handed a job while a heavier item below it in that rack is still unmounted, even if
-   that item is parked.
-2. Nobody has a job in progress whose span overlaps or touches mine in the same rack.
+   that item is parked. No plan or correction puts one there while my job is in progress.
+2. Nobody has a job in progress whose span overlaps or touches mine in the same rack, even after a
+   correction.
 3. A job that I hold is nobody else's, and nobody else can accept, finish, return or park it. A lead
    can take it from me only by naming me, except that a pause makes an unaccepted offer lapse.
 4. A job that's given back, not accepted in time or unparked waits again in its original place in
-   line. Parking or pausing never costs a job its place.
+   line. Parking, pausing or correcting never costs a job its place.
 5. I don't wait while there's a safe job that's neither parked nor in a paused rack, unless someone
    has waited longer. A rack stands still only for a pause or a parked job.
 6. What the server has confirmed is still so after a crash or a power failure.
 7. I'm never offered a parked job, and nobody can get or accept an offer in a paused rack.
+8. A correction changes one item's span and weight, and nothing else. No other request changes those.
 
 ## Other rules
 - All racks share one line of jobs, in the order planned. A blocked job is passed over and keeps its
@@ -30,6 +34,10 @@ A job is *in progress* from the moment it's offered until it's mounted, parked o
   except that they can't be worked at once.
 - A heavier item can't be planned under a lighter one that's in progress, even in a paused rack. It
   can if the lighter one is parked or already mounted, and nobody is warned.
+- A correction that leaves a mounted item above a heavier, unmounted one is allowed too, and nobody
+  is warned. One that would get both `ERR too_late` and `ERR too_close` gets the first.
+- The last correction to arrive wins, so one that's late or repeated can undo a newer one.
+- An item that's removed and planned again is a new one, which waits at the end of the line.
 - A technician holds one job at a time, however many connections they have. All of those that are
   waiting are told of it, and leave the line. A lead can take jobs too.
 - An accepted job stays its holder's until they report on it or park it, or a lead recalls it, even
@@ -51,6 +59,8 @@ A job is *in progress* from the moment it's offered until it's mounted, parked o
 - `ACCEPT` and `MOUNTED` reply `OK` when they're repeated, even in a paused rack. A repeated `RETURN`
   gets `ERR not_yours`, a repeated `PLAN` gets `ERR duplicate_item`, a repeated `UNPARK` gets
   `ERR not_parked`, and a repeated `RESUME` gets `ERR not_paused`.
+- `RESUME` of a rack that doesn't exist gets `ERR no_such_rack`. So that's also the reply if it's
+  repeated for a rack that was empty.
 - Once a lead parks a job again, it's in the lead's name, and the technician who first parked it can
   no longer unpark it.
 - A rack is forgotten once it has neither an item nor a pause. Nothing else is ever removed.
