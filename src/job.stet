@@ -48,6 +48,16 @@ pub fn Job.blocks(self, other: Job) -> Bool {
     or (@is_in_progress() and @item.span.touches(other.item.span))
 }
 
+// Whether this job is in progress while `other`, which has to go in first, is unmounted.
+pub fn Job.is_too_early_for(self, other: Job) -> Bool {
+  @is_in_progress() and other.status is not :mounted(_) and other.item.must_precede(@item)
+}
+
+// Whether both jobs are in progress, with no free unit between them.
+pub fn Job.is_too_close_to(self, other: Job) -> Bool {
+  @is_in_progress() and other.is_in_progress() and @item.span.touches(other.item.span)
+}
+
 // Accepting or mounting a job can be repeated, in case the first reply was lost.
 pub fn Job.status_after(self, technician: Name, report: Report) -> Status {
   if report is :mount and @status == :mounted(technician) { return @status }

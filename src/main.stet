@@ -29,8 +29,8 @@ type AcceptTime = Duration where 1s <= it <= 24h, "has to be from 1s to 24h"
 
 // Hands rack-mounting jobs to technicians' handhelds.
 data Options is cli.Cli {
-  listen: net.Address,              // where handhelds connect
-  lead: List<Text>,                 // a name in TOKENS that may plan, remove, recall and pause
+  listen: net.Address,  // where handhelds connect
+  lead: List<Text>,  // a name in TOKENS that may plan, correct, remove, recall and pause
   accept_within: AcceptTime = 30s,  // how long a technician has to accept an offer
 }
 

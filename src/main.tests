@@ -28,10 +28,16 @@ test "a connection has to begin with a valid token, or nothing that it sends is 
   })
 }
 
-test "only a lead can plan, remove, recall, pause or resume" {
+test "only a lead can plan, correct, remove, recall, pause or resume" {
   with_server(() => {
-    request =
-      each("PLAN r1 ups 1-2 5", "REMOVE r1 ups", "RECALL r1 ups ann", "PAUSE r1 lunch", "RESUME r1")
+    request = each(
+      "PLAN r1 ups 1-2 5",
+      "CORRECT r1 ups 1-2 5",
+      "REMOVE r1 ups",
+      "RECALL r1 ups ann",
+      "PAUSE r1 lunch",
+      "RESUME r1",
+    )
     expect send("ann", request) == "ERR leads_only"
   })
 }
@@ -468,7 +474,7 @@ test "an offer from before a restart still lapses, and an accepted job never doe
   })
 }
 
-// ## A lead's corrections
+// ## Recalling and removing
 
 test "a lead can recall an abandoned job, which goes to the next handheld in line" {
   with_server(() => {
@@ -513,6 +519,114 @@ test "a lead can remove an item that nobody holds, which frees those above it" {
     expect send("ann", "ACCEPT r1 switch\nMOUNTED r1 switch") == "OK\nOK"
     expect send("lee", "REMOVE r1 switch") == "OK"
     expect send("lee", "RACK r1") == "ERR no_such_rack"
+  })
+}
+
+// ## Correcting
+
+// Each row has requests that bring r1's item `a` to a status, and that status as RACK gives it.
+fn each_status() -> (Text, Text) {
+  each(
+    ("NEXT\nRETURN r1 a", "waiting"),
+    ("NEXT", "offered ann"),
+    ("NEXT\nACCEPT r1 a", "accepted ann"),
+    ("NEXT\nACCEPT r1 a\nMOUNTED r1 a", "mounted ann"),
+    ("NEXT\nPARK r1 a lost", "parked ann lost"),
+  )
+}
+
+test "a correction changes only the figures, can be repeated, and survives a power failure" {
+  with_server(() => {
+    expect send("lee", "PLAN r1 a 1-2 5 b 20-20 9\nPLAN r2 a 1-2 5") == "OK\nOK"
+    (requests, status) = each_status()
+    expect not send("ann", requests).contains("ERR")
+
+    // The item is no obstacle to itself, though it's now lighter, higher and overlaps where it was.
+    for _ in 0..2 { expect send("lee", "CORRECT r1 a 2-3 4") == "OK" }
+
+    power_loss()
+    start([])
+    reconnect(["lee"])
+    expect send("lee", "RACK r1") == "OK 2\na 2-3 4 {status}\nb 20-20 9 waiting"
+    expect send("lee", "RACK r2") == "OK 1\na 1-2 5 waiting"
+  })
+}
+
+test "a correction can't leave a heavier item unmounted below a job in progress" {
+  with_server(() => {
+    expect send("lee", "PLAN r1 b 9-9 5 a 5-5 5") == "OK"
+    expect send("bob", "NEXT") == "OFFER r1 b 9-9 5"
+    (requests, status) = each_status()
+    expect not send("ann", requests).contains("ERR")
+
+    // Either item's figures can be the ones that put them out of order.
+    listing = send("lee", "RACK r1")
+    reply = send("lee", each("CORRECT r1 a 5-5 6", "CORRECT r1 b 9-9 4"))
+    if status == "mounted ann" {
+      expect reply == "OK"
+    } else {
+      expect reply == "ERR too_late" and send("lee", "RACK r1") == listing
+    }
+  })
+}
+
+test "nor can it move one there, even in a paused rack, until the job is recalled" {
+  with_server(() => {
+    expect send("lee", "PLAN r1 light 5-5 1 heavy 9-9 9") == "OK"
+    expect send("ann", "NEXT\nACCEPT r1 light") == "OFFER r1 light 5-5 1\nOK"
+    if each(false, true) { expect send("lee", "PAUSE r1 lunch") == "OK" }
+
+    correction = each("CORRECT r1 heavy 4-4 9", "CORRECT r1 light 10-10 1")
+    expect send("lee", correction) == "ERR too_late"
+    expect send("lee", "RECALL r1 light ann\n{correction}") == "OK\nOK"
+  })
+}
+
+test "a correction can't make two jobs in progress overlap or touch" {
+  with_server(() => {
+    expect send("lee", "PLAN r1 b 5-6 5 a 20-20 5") == "OK"
+    expect send("bob", "NEXT") == "OFFER r1 b 5-6 5"
+    (requests, status) = each_status()
+    expect not send("ann", requests).contains("ERR")
+    for apart in ["3-3", "8-8"] { expect send("lee", "CORRECT r1 a {apart} 5") == "OK" }
+
+    near = each("3-4", "6-6", "7-8", "1-9")
+    (reply, span) = if status is "offered ann" | "accepted ann" {
+      ("ERR too_close", "8-8")
+    } else {
+      ("OK", near)
+    }
+
+    expect send("lee", "CORRECT r1 a {near} 5") == reply
+    expect send("lee", "RACK r1") == "OK 2\nb 5-6 5 offered bob\na {span} 5 {status}"
+  })
+}
+
+test "a corrected offer lapses when it would have, and is then no obstacle" {
+  with_server(() => {
+    expect send("lee", "PLAN r1 a 5-5 5 b 9-9 9") == "OK"
+    expect send("ann", "NEXT") == "OFFER r1 a 5-5 5"
+    move_clock(20s)
+    expect send("lee", "CORRECT r1 a 6-6 5") == "OK"
+    expect receive("ann") == ""
+    expect send("ann", "NEXT") == "OFFER r1 a 6-6 5"
+    expect send("lee", "CORRECT r1 b 1-1 9") == "ERR too_late"
+
+    move_clock(10s)
+    expect send("lee", "CORRECT r1 b 1-1 9") == "OK"
+    expect send("ann", "ACCEPT r1 a\nNEXT") == "ERR not_yours\nOFFER r1 b 1-1 9"
+  })
+}
+
+test "the jobs that a correction frees go to the waiting handhelds, in order" {
+  with_server(() => {
+    expect send("lee", "PLAN r1 big 1-90 5 a 20-20 5 b 30-30 5") == "OK"
+    expect send("ann", "NEXT\nACCEPT r1 big") == "OFFER r1 big 1-90 5\nOK"
+    for name in ["cy", "bob"] { expect send(name, "NEXT") == "" }
+
+    expect send("lee", "CORRECT r1 big 1-9 5") == "OK"
+    expect receive("cy") == "OFFER r1 a 20-20 5"
+    expect receive("bob") == "OFFER r1 b 30-30 5"
   })
 }
 

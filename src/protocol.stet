@@ -10,6 +10,7 @@ pub const max_line_size = 20_000
 
 pub type Request =
   | plan(rack: Name, items: List<Item>)
+  | correct(rack: Name, item: Item)
   | remove(rack: Name, item: Name)
   | recall(rack: Name, item: Name, holder: Name)
   | list(rack: Name)
@@ -23,7 +24,8 @@ pub type Request =
 
 pub fn Request.needs_lead(self) -> Bool {
   match self {
-    :plan(_, _) | :remove(_, _) | :recall(_, _, _) | :pause(_, _) | :resume(_) => true
+    :plan(_, _) | :correct(_, _) | :remove(_, _) | :recall(_, _, _) => true
+    :pause(_, _) | :resume(_) => true
     :list(_) | :next(_) | :report(_, _, _) | :park(_, _, _) | :unpark(_, _) | :stops => false
   }
 }
@@ -41,6 +43,8 @@ pub fn parse(line: [u8]) -> Request {
   words = text.words().list()
   match words {
     ["PLAN", rack, _, ..] => :plan(parse_name(rack), parse_items(words[2..]))
+    ["CORRECT", rack, _, _, _] =>
+      :correct(parse_name(rack), parse_item(words[2..]) else fail Refusal.bad_arguments)
     ["REMOVE", rack, item] => :remove(parse_name(rack), parse_name(item))
     ["RECALL", rack, item, holder] =>
       :recall(parse_name(rack), parse_name(item), parse_name(holder))
@@ -56,7 +60,8 @@ pub fn parse(line: [u8]) -> Request {
     ["RESUME", rack] => :resume(parse_name(rack))
     ["STOPS"] => :stops
     ["PLAN" | "REMOVE" | "RECALL" | "RACK" | "NEXT" | "ACCEPT" | "MOUNTED" | "RETURN", ..]
-      | ["PARK" | "UNPARK" | "PAUSE" | "RESUME" | "STOPS", ..] => fail Refusal.bad_arguments
+      | ["CORRECT" | "PARK" | "UNPARK" | "PAUSE" | "RESUME" | "STOPS", ..] =>
+        fail Refusal.bad_arguments
     else => fail Refusal.unknown_command
   }
 }

@@ -25,6 +25,17 @@ test "no line makes the parser panic" (line: List<u8>) {
   _ = parse(concat([each("", "PLAN r1 a "), line])) catch _ { return }
 }
 
+expect parse("CORRECT r1 ups 1-2 42000")
+  == :correct("r1", Item { name: "ups", span: Span { bottom: 1, top: 2 }, weight: 42_000 })
+
+test "a correction has exactly one item, which is written and limited as in a plan" {
+  rest = each("", "r1", "r1 a 1-2", "r1 a 1-2 5 b 3-4 5", "r1 é 1-2 5", "é a 1-2 5")
+  expect parse("CORRECT {rest}") fails :bad_arguments
+
+  figures = each("0-1 5", "2-1 5", "1-1001 5", "1 5", "1-2 -1", "1-2 10000001")
+  expect parse("CORRECT r1 a {figures}") fails :bad_arguments
+}
+
 expect parse("RECALL r1 ups ann") == :recall("r1", "ups", "ann")
 expect parse("RECALL r1 ups") fails :bad_arguments
 

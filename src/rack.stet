@@ -50,6 +50,21 @@ pub fn Rack.plan(edit self, item: Item, place: Int) {
   @jobs.push(Job { item, place })
 }
 
+// Gives the job at `at` the span and weight of `item`, unless that makes a job in progress unsafe.
+pub fn Rack.correct(edit self, at: Size, item: Item) {
+  require at < @jobs.size and @jobs[at].item.name == item.name
+
+  corrected = Job { ..@jobs[at], item }
+  others = @jobs[..at] + @jobs[at + 1..]
+  if others.any(other => corrected.is_too_early_for(other) or other.is_too_early_for(corrected)) {
+    fail Refusal.too_late
+  }
+
+  if others.any(other => other.is_too_close_to(corrected)) { fail Refusal.too_close }
+
+  @jobs[at] = corrected
+}
+
 // Returns the position of the first job that can be handed out.
 pub fn Rack.first_available(self) -> Size? {
   // It's safe, and no job that's ahead of it in line would have been.

@@ -7,7 +7,8 @@ pub type Refusal =
   | leads_only       // Only a lead may do that.
   | duplicate_item   // The rack already has an item with that name.
   | too_many_items   // The rack would have more than `rack.max_jobs` items.
-  | too_late         // A lighter item above the new one is already in progress.
+  | too_late         // A job in progress would have a heavier item unmounted below it.
+  | too_close        // A correction would make two jobs in progress overlap or touch.
   | no_such_rack     // That rack has no items, and isn't paused.
   | no_such_item     // The rack has no item with that name.
   | not_yours        // The technician doesn't hold that job, or didn't park it.

@@ -170,6 +170,11 @@ pub fn State.plan(edit self, rack_name: Name, items: [Item]) {
   @racks.put(rack_name, rack)
 }
 
+// Gives the rack's item of that name a new span and weight.
+pub fn State.correct(edit self, rack_name: Name, item: Item) {
+  @edit_job(rack_name, item.name, (rack, at) => rack.correct(at, item))
+}
+
 // Offers the first available job in line. A technician who already holds a job gets that one again,
 // so a handheld that has lost a reply can simply ask once more.
 pub fn State.assign(edit self, technician: Name, now: Moment) -> Assignment? {

@@ -108,6 +108,7 @@ fn respond(
 
   match request {
     :plan(rack, items) => dispatcher.change((state, _) => state.plan(rack, items))
+    :correct(rack, item) => dispatcher.change((state, _) => state.correct(rack, item))
     :remove(rack, item) => dispatcher.change((state, _) => state.remove(rack, item))
     :recall(rack, item, holder) => dispatcher.change((state, _) => state.recall(rack, item, holder))
     :list(rack) => {
