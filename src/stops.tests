@@ -1,4 +1,4 @@
-// One long example of parking and pausing, in which each part starts where the last one ended.
+// One long example of parking, pausing and correcting. Each part starts where the last one ended.
 import server/scenarios { kill, start }
 import ./handheld { connect, crew_settings, receive, reconnect, send }
 import ./main
@@ -67,7 +67,7 @@ test "a crew works around missing gear, power work and a wrong plan" {
     expect send("ann", "UNPARK r1 ups") == "OK"
     expect send("bob", "NEXT 0") == "OFFER r1 ups 1-2 38000"
 
-    // A lead corrects an item, and the lighter one above doesn't slip out.
+    // A lead plans an item again, and the lighter one above doesn't slip out.
     expect send("lee", "PARK r2 fw not-delivered") == "OK"
     expect send("lee", "PAUSE r1 wrong-weight") == "OK"
     expect send("lee", "REMOVE r1 ups") == "OK"
@@ -89,5 +89,61 @@ test "a crew works around missing gear, power work and a wrong plan" {
     expect send("lee", "STOPS") == "OK 1\npaused r2 lee replan 0"
     expect send("lee", "RESUME r2") == "OK"
     expect send("lee", "RACK r2") == "ERR no_such_rack"
+
+    // A corrected job that's in hand stays with its holder.
+    expect send("lee", "RACK r1")
+      == "OK 3\npdu 3-3 38000 mounted ann\nsw 40-40 4000 waiting\nups 1-2 41000 offered ann"
+    expect send("ann", "ACCEPT r1 ups") == "OK"
+    expect send("lee", "CORRECT r1 ups 1-2 42000") == "OK"
+    expect send("ann", "NEXT 0") == "HELD r1 ups 1-2 42000"
+    expect send("ann", "MOUNTED r1 ups") == "OK"
+
+    // A waiting job keeps its place in line, and an offer stays open.
+    expect send("lee", "PLAN r2 srv 1-2 20000 fw 10-10 20000") == "OK"
+    expect send("lee", "CORRECT r1 sw 42-42 4500") == "OK"
+    expect send("bob", "NEXT 0") == "OFFER r1 sw 42-42 4500"
+    expect send("lee", "CORRECT r1 sw 41-42 4500") == "OK"
+    expect send("bob", "NEXT 0") == "OFFER r1 sw 41-42 4500"
+    expect send("bob", "ACCEPT r1 sw") == "OK"
+    expect send("bob", "MOUNTED r1 sw") == "OK"
+
+    // A mounted item's record is put right, and the request is repeated.
+    for _ in 0..2 { expect send("lee", "CORRECT r1 pdu 4-4 3800") == "OK" }
+    expect send("ann", "RACK r1")
+      == "OK 3\npdu 4-4 3800 mounted ann\nsw 41-42 4500 mounted bob\nups 1-2 42000 mounted ann"
+
+    // A parked job stays parked.
+    expect send("lee", "PARK r2 srv not-delivered") == "OK"
+    expect send("ann", "STOPS") == "OK 1\nparked r2 srv lee not-delivered 0"
+    expect send("lee", "CORRECT r2 srv 1-2 26000") == "OK"
+    expect send("ann", "STOPS") == "OK 1\nparked r2 srv lee not-delivered 1"
+    expect send("ann", "NEXT 0") == "NONE"
+
+    // Refused corrections.
+    expect send("ann", "CORRECT r2 fw 10-10 26000") == "ERR leads_only"
+    expect send("lee", "CORRECT r9 fw 10-10 26000") == "ERR no_such_rack"
+    expect send("lee", "CORRECT r2 nas 10-10 26000") == "ERR no_such_item"
+    expect send("lee", "CORRECT r2 fw 11-10 26000") == "ERR bad_arguments"
+    expect send("lee", "CORRECT r2 fw 10-10") == "ERR bad_arguments"
+    expect send("lee", "CORRECT r2 fw 10-10 26000 srv 1-2 26000") == "ERR bad_arguments"
+
+    // The server is killed again, and started on the same data.
+    kill()
+    start([])
+    reconnect(["lee", "ann", "bob"])
+    expect send("bob", "RACK r2")
+      == "OK 2\nsrv 1-2 26000 parked lee not-delivered\nfw 10-10 20000 waiting"
+
+    // A correction wakes a waiting handheld.
+    expect send("ann", "NEXT") == ""
+    expect send("lee", "CORRECT r2 fw 10-11 26000") == "OK"
+    expect receive("ann") == "OFFER r2 fw 10-11 26000"
+
+    // A paused rack stays paused.
+    expect send("lee", "PAUSE r2 power-work") == "OK"
+    expect send("lee", "CORRECT r2 fw 12-13 26000") == "OK"
+    expect send("ann", "NEXT 0") == "NONE"
+    expect send("lee", "RESUME r2") == "OK"
+    expect send("ann", "NEXT 0") == "OFFER r2 fw 12-13 26000"
   })
 }
