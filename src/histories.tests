@@ -12,10 +12,12 @@ with scenarios, Offers = OfferLog {}
 // Few racks, names, units and weights, so that jobs often collide, tie or wait for each other.
 fn any_job() -> Text { "r{Sim.below(2)} i{Sim.below(5)}" }
 
-fn any_plan() -> Text {
+fn any_figures() -> Text {
   bottom = 1 + Sim.below(7)
-  "PLAN {any_job()} {bottom}-{bottom + Sim.below(3)} {1 + Sim.below(3)}"
+  "{bottom}-{bottom + Sim.below(3)} {1 + Sim.below(3)}"
 }
+
+fn any_plan() -> Text { "PLAN {any_job()} {any_figures()}" }
 
 // The offers that technicians have had, each as "rack item technician". Some are long over.
 shared port Offers = OfferLog { note, latest }
@@ -32,10 +34,12 @@ fn any_recall() -> Text {
   "RECALL {sim.one_of(Offers.latest() + ["{any_job()} {sim.one_of(technicians)}"])}"
 }
 
-// Usually names a job that was lately offered, which may be parked by now.
-fn any_unpark() -> Text {
-  "UNPARK {sim.one_of(Offers.latest().map(offer => copy offer.cut_last(' ').0) + [any_job()])}"
+// Usually names a job that was lately offered, which may have any status by now.
+fn any_recent_job() -> Text {
+  sim.one_of(Offers.latest().map(offer => copy offer.cut_last(' ').0) + [any_job()])
 }
+
+fn any_unpark() -> Text { "UNPARK {any_recent_job()}" }
 
 fn any_reason() -> Text { sim.one_of(["lost", "bent"]) }
 
@@ -51,11 +55,13 @@ fn any_lead_stop_request() -> Text {
 }
 
 fn any_lead_request() -> Text {
-  match Sim.below(9) {
+  match Sim.below(11) {
     0 => "REMOVE {any_job()}"
     1 => any_recall()
     2 => "RACK r{Sim.below(2)}"
     3..=5 => any_plan()
+    6 => "CORRECT {any_job()} {any_figures()}"
+    7 => "CORRECT {any_recent_job()} {any_figures()}"
     else => any_lead_stop_request()
   }
 }
@@ -248,12 +254,13 @@ test "an ACCEPT that races the end of its offer wins or loses cleanly" {
 
     simulate(only: [], () => {
       maybe_slow_the_disk()
-      correction = sim.one_of([
+      lead_request = sim.one_of([
         "RACK r1",
         "RECALL r1 a ann",
         "RECALL r1 a bob",
         "REMOVE r1 a",
         "PLAN r1 heavy 1-1 9",
+        "CORRECT r1 a 4-4 6",
         "PARK r1 a lost",
         "PAUSE r1 lunch",
       ])
@@ -261,7 +268,7 @@ test "an ACCEPT that races the end of its offer wins or loses cleanly" {
         Step { who: "ann", request: "ACCEPT r1 a" },
         time_passes,
         Step { who: "bob", request: "NEXT 0" },
-        Step { who: "lee", request: correction },
+        Step { who: "lee", request: lead_request },
       ]
       calls: List<List<Call<Step, Text>>> =
         tasks.map(steps, step => [record(step, [0s, 0s, 1ms, 15ms])])
@@ -293,6 +300,31 @@ test "a pause that races a holder and a waiting handheld leaves no offer open" {
         tasks.map(steps, step => [record(step, [0s, 0s, 1ms, 15ms])])
       expect_some_order(first, calls, ["r1"])
       expect not send("lee", "RACK r1").contains("offered")
+    })
+  })
+}
+
+test "a correction that races an offer either blocks it or is refused" {
+  scenarios.run(main.main, settings: crew_settings(), () => {
+    connect(["lee", "ann", "bob"])
+    expect send("lee", "PLAN r1 a 1-1 5 b 9-9 5") == "OK"
+    expect send("ann", "NEXT") == "OFFER r1 a 1-1 5"
+
+    simulate(only: [], () => {
+      maybe_slow_the_disk()
+      (figures, refusal) = sim.one_of([("1-1 6", "ERR too_late"), ("8-8 5", "ERR too_close")])
+      steps = [
+        Step { who: "lee", request: "CORRECT r1 a {figures}" },
+        Step { who: "bob", request: "NEXT 0" },
+      ]
+      replies = tasks.map(steps, step => record(step, [0s, 0s, 1ms, 15ms]).result else "")
+      listing = send("lee", "RACK r1")
+      if replies[0] == "OK" {
+        expect replies[1] == "NONE" and listing == "OK 2\na {figures} offered ann\nb 9-9 5 waiting"
+      } else {
+        expect replies == [refusal, "OFFER r1 b 9-9 5"]
+        expect listing == "OK 2\na 1-1 5 offered ann\nb 9-9 5 offered bob"
+      }
     })
   })
 }
@@ -349,6 +381,18 @@ const stopped_shift: List<Step> = [
   Step { who: "lee", request: "RESUME r1" },
 ]
 
+// A correction of a waiting job, of an offer and of a mounted item, and a repeat.
+const corrected_shift: List<Step> = [
+  Step { who: "lee", request: "PLAN r1 a 1-1 5" },
+  Step { who: "lee", request: "CORRECT r1 a 2-2 6" },
+  Step { who: "ann", request: "NEXT 0" },
+  Step { who: "lee", request: "CORRECT r1 a 3-4 7" },
+  Step { who: "ann", request: "ACCEPT r1 a" },
+  Step { who: "ann", request: "MOUNTED r1 a" },
+  Step { who: "lee", request: "CORRECT r1 a 5-5 8" },
+  Step { who: "lee", request: "CORRECT r1 a 5-5 8" },
+]
+
 fn Model.listing(edit self) -> Text { "{@answer("lee", "RACK r1")}\n{@answer("lee", "STOPS")}" }
 
 // Takes the steps until one isn't confirmed. Returns each listing that the rack may then have.
@@ -394,3 +438,5 @@ test "whatever fails, a confirmed change is kept, and one that's not_saved isn't
 }
 
 test "so it is for parks and pauses" { expect_changes_kept(stopped_shift) }
+
+test "so it is for corrections" { expect_changes_kept(corrected_shift) }

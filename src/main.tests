@@ -618,6 +618,24 @@ test "a corrected offer lapses when it would have, and is then no obstacle" {
   })
 }
 
+// The server may already have these figures in memory, and mustn't take that to mean on disk.
+test "a correction that's repeated after a failed save is only confirmed once it's on disk" {
+  with_server(() => {
+    expect send("lee", "PLAN r1 a 1-1 5") == "OK"
+    is_full = each(false, true)
+    set_disk_fault(if is_full { :full } else { :error })
+    expect send("lee", "CORRECT r1 a 2-2 6")
+      == if is_full { "ERR not_saved" } else { "ERR maybe_saved" }
+    set_disk_fault(:ok)
+    expect send("lee", "CORRECT r1 a 2-2 6") == "OK"
+
+    power_loss()
+    start([])
+    reconnect(["lee"])
+    expect send("lee", "RACK r1") == "OK 1\na 2-2 6 waiting"
+  })
+}
+
 test "the jobs that a correction frees go to the waiting handhelds, in order" {
   with_server(() => {
     expect send("lee", "PLAN r1 big 1-90 5 a 20-20 5 b 30-30 5") == "OK"

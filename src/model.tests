@@ -66,6 +66,7 @@ pub fn Model.answer(edit self, who: Str, request: Str) -> Text {
       at = @line.find_where(entry => entry.rack == rack and entry.item == item)
         else return "ERR no_such_item"
       match verb {
+        "CORRECT" => @correct(words[3], words[4], at)
         "REMOVE" => @remove(at)
         "RECALL" => @recall(words[3], at)
         "PARK" => @park(who, words[3], at)
@@ -93,6 +94,27 @@ fn Model.plan(edit self, added: Entry) -> Text {
   }
 
   @line.push(added)
+  "OK"
+}
+
+// Tries the correction on a copy of the line, and keeps that if every job in progress is still
+// safe.
+fn Model.correct(edit self, span: Str, weight: Str, at: Size) -> Text {
+  (bottom, top) = span.cut('-')
+  var line = copy @line
+  line[at] = Entry { ..line[at], bottom: number(bottom), top: number(top), weight: number(weight) }
+
+  held = line.filter(entry => entry.is_held())
+  unmounted = line.filter(entry => entry.stage is not :mounted)
+  if held.any(job => unmounted.any(entry => entry.is_heavier_and_below(job))) {
+    return "ERR too_late"
+  }
+
+  if held.any(job => held.any(other => other != job and other.collides_with(job))) {
+    return "ERR too_close"
+  }
+
+  @line = line
   "OK"
 }
 
