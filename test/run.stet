@@ -1,6 +1,7 @@
 // Runs the built server at its largest sizes: 300 technicians fill racks of 200 items, which have
 // the longest names. The server is then killed, and has to come back with every item mounted.
 // Before they start, the lead parks every job and pauses every rack, and then undoes it all.
+// When they've finished, the lead corrects every item, and those figures have to survive too.
 //
 // The test runner starts this in an empty folder, and sets PROGRAM and PORT.
 import exec
@@ -117,11 +118,23 @@ fn work_shift(edit handheld: listener.Connection) -> List<Text> {
   mounted
 }
 
+fn corrected_item(item: Int) -> Text { "{item.zero_pad(64)} {1 + item}-1000 {10_000_000 - item}" }
+
+fn correct_racks(edit lead: listener.Connection) {
+  for rack in 0..rack_count {
+    for item in 0..items_per_rack {
+      expect_reply(edit lead, "CORRECT {rack.zero_pad(64)} {corrected_item(item)}", "OK")
+    }
+  }
+}
+
 fn expect_all_mounted(edit lead: listener.Connection) {
   for rack in 0..rack_count {
     expect_reply(edit lead, "RACK {rack.zero_pad(64)}", "OK {items_per_rack}")
-    for _ in 0..items_per_rack {
-      if not read_reply(edit lead).contains(" mounted ") { panic("a mounted item was forgotten") }
+    for item in 0..items_per_rack {
+      line = read_reply(edit lead)
+      if not line.contains(" mounted ") { panic("a mounted item was forgotten") }
+      if not line.starts_with("{corrected_item(item)} ") { panic("a correction was forgotten") }
     }
   }
 }
@@ -140,6 +153,8 @@ fn main() {
     jobs = shifts.flat_map(shift => shift)
     if Set.of(jobs).size != jobs.size { panic("a job was mounted twice") }
   }
+
+  as_member(port, "lee", lead => correct_racks(edit lead))
 
   _ = exec.stop(server, :kill, 10s)
   restarted = start_server(port)
