@@ -6,11 +6,14 @@ import server/listener
 import server/saved_state
 import ./crew { Crew }
 import ./dispatch { Dispatcher, Handhelds }
+import ./rack { Rack }
 import ./state { database, State }
 import ./talk
 
 // There's no way round the claims on `respond`.
 claim never uses State.plan except [talk.respond]
+claim never uses State.correct except [talk.respond]
+claim never uses Rack.correct except [State.correct]
 claim never uses State.remove except [talk.respond]
 claim never uses State.recall except [talk.respond]
 claim never uses State.report except [talk.respond]

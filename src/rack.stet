@@ -28,6 +28,15 @@ pub type Rack { pub readonly jobs: List<Job> = [], pub readonly paused: Stop? = 
   // A paused rack has no offer that anyone could accept.
   claim @paused is none or every job in @jobs { job.status is not :offered(_, _) }
 
+  // Only a correction changes an item. Any other method leaves those that it had, or adds a new
+  // name.
+  claim every method except [correct] {
+    every job in @jobs {
+      (any was in old @jobs { was.item == job.item })
+        or every was in old @jobs { was.item.name != job.item.name }
+    }
+  }
+
 pub Rack is store.Row
 
 // A pause or a parked job, and the number of waiting jobs that it holds up.
@@ -53,6 +62,11 @@ pub fn Rack.plan(edit self, item: Item, place: Int) {
 // Gives the job at `at` the span and weight of `item`, unless that makes a job in progress unsafe.
 pub fn Rack.correct(edit self, at: Size, item: Item) {
   require at < @jobs.size and @jobs[at].item.name == item.name
+  claim succeeds == may_correct(old @jobs, at, item)
+  claim if succeeds { only_item_changed(old @jobs, @jobs, at, item) } else { @jobs == old @jobs }
+
+  // The figures that it already has are never refused, so a lead can always send a request again.
+  claim if (old @jobs)[at].item == item { succeeds }
 
   corrected = Job { ..@jobs[at], item }
   others = @jobs[..at] + @jobs[at + 1..]
@@ -264,6 +278,18 @@ pub spec fn may_add(jobs: [Job], item: Item) -> Bool {
   }
 }
 
+// With its new figures, the job and each other one still keep the weight order and the spacing.
+pub spec fn may_correct(jobs: [Job], at: Int, item: Item) -> Bool {
+  job = Job { ..jobs[at], item }
+  every i, other in jobs {
+    if i != at {
+      not (is_held(job) and is_missing_under(other, job))
+        and not (is_held(other) and is_missing_under(job, other))
+        and (are_apart(job, other) or not (is_held(job) and is_held(other)))
+    }
+  }
+}
+
 pub spec fn may_report(job: Job, technician: Name, report: Report) -> Bool {
   match report {
     :accept | :give_back => is_held_by(job, technician)
@@ -300,6 +326,13 @@ pub spec fn only_status_changed(before: [Job], after: [Job], at: Int) -> Bool {
     } else {
       after[i] == job
     }
+  }
+}
+
+// The job at `at` is now for `item`, and keeps its place, its status and all that the status holds.
+pub spec fn only_item_changed(before: [Job], after: [Job], at: Int, item: Item) -> Bool {
+  after.size == before.size and every i, job in before {
+    if i == at { after[i] == Job { ..job, item } } else { after[i] == job }
   }
 }
 

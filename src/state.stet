@@ -7,8 +7,8 @@ import ./gear { Item, Name }
 import ./job { Job, OfferWindow, Report, Stop }
 import ./rack {
   Holdup, is_as_reported, is_held, is_held_by, is_lapsed, is_parked_as, is_safe_to_offer, may_add,
-  may_park, may_report, may_unpark, only_lapsed_offers_ended, only_offers_ended,
-  only_status_changed, Rack,
+  may_correct, may_park, may_report, may_unpark, only_item_changed, only_lapsed_offers_ended,
+  only_offers_ended, only_status_changed, Rack,
 }
 import ./refusal { Refusal }
 
@@ -77,6 +77,7 @@ pub State is saved_state.Stored {
   fn rules(before: State, after: State, edit _tx: saved_state.Tx) {
     proved require if before.is_valid() { after.is_valid() }
     proved require after.keeps_places(before)
+    proved require after.keeps_figures(before) or after.only_corrects_one_item(before)
     proved require if before.is_valid() { after.starts_no_stopped_job(before) }
   }
 }
@@ -172,6 +173,17 @@ pub fn State.plan(edit self, rack_name: Name, items: [Item]) {
 
 // Gives the rack's item of that name a new span and weight.
 pub fn State.correct(edit self, rack_name: Name, item: Item) {
+  spec before = (old self).jobs_in(rack_name)
+  claim succeeds == (position(before, item.name) is some(at) and may_correct(before, at, item))
+  claim if succeeds and position(before, item.name) is some(at) {
+    only_item_changed(before, @jobs_in(rack_name), at, item)
+  }
+
+  claim @keeps_pauses(old self)
+  claim @differs_only_in(old self, rack_name) and @next_place == old @next_place
+  claim if fails { identical(self, old self) }
+  claim if (old self).is_valid() { @is_valid() }
+
   @edit_job(rack_name, item.name, (rack, at) => rack.correct(at, item))
 }
 
@@ -453,15 +465,49 @@ spec fn State.has_one_job_each(self) -> Bool {
   }
 }
 
-// A job that was already in its rack keeps its item and place. Any other joins the end of the line.
+// A job that was already in its rack keeps its place. Any other joins the end of the line.
 spec fn State.keeps_places(self, before: State) -> Bool {
   every rack: Name {
     every job in @jobs_in(rack) {
       if any was in before.jobs_in(rack) { was.item.name == job.item.name } {
-        any was in before.jobs_in(rack) { was.item == job.item and was.place == job.place }
+        any was in before.jobs_in(rack) {
+          was.item.name == job.item.name and was.place == job.place
+        }
       } else {
         job.place >= before.next_place
       }
+    }
+  }
+}
+
+// An item that was already in its rack keeps its span and weight.
+spec fn State.keeps_figures(self, before: State) -> Bool {
+  every rack: Name {
+    every job in @jobs_in(rack) {
+      if any was in before.jobs_in(rack) { was.item.name == job.item.name } {
+        any was in before.jobs_in(rack) { was.item == job.item and was.place == job.place }
+      }
+    }
+  }
+}
+
+// At most one item has a new span or weight. Nothing else has changed, but that offers have lapsed.
+spec fn State.only_corrects_one_item(self, before: State) -> Bool {
+  @next_place == before.next_place and @keeps_pauses(before) and every rack: Name {
+    @jobs_in(rack).size == before.jobs_in(rack).size and every i, was in before.jobs_in(rack) {
+      job = @jobs_in(rack)[i]
+      job.item.name == was.item.name
+        and job.place == was.place
+        and (job.status == was.status or (was.status is :offered(_, _) and job.status is :waiting))
+        and (job.item == was.item or @keeps_other_items(before, rack, i))
+    }
+  }
+}
+
+spec fn State.keeps_other_items(self, before: State, rack_name: Name, at: Int) -> Bool {
+  every rack: Name {
+    every i, was in before.jobs_in(rack) {
+      if rack != rack_name or i != at { @jobs_in(rack).get(i)?.item == was.item }
     }
   }
 }
@@ -473,7 +519,7 @@ spec fn State.starts_no_stopped_job(self, before: State) -> Bool {
     every job in @jobs_in(rack) {
       if is_held(job) {
         any was in before.jobs_in(rack) {
-          was.item == job.item
+          was.item.name == job.item.name
             and if before.pause_of(rack) is none and @pause_of(rack) is none {
               was.status is not :parked(_)
             } else {

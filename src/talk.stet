@@ -58,11 +58,12 @@ fn respond(
   member: Member,
   request: Request,
 ) -> Text {
-  // Only a lead plans, removes, recalls, pauses or resumes, and each change is the one asked for.
+  // Only a lead plans, corrects, removes, recalls, pauses or resumes, and just as they asked.
   claim before State.plan(_, rack, items) {
     member.is_lead and request is :plan(asked, planned) and asked == rack and planned == items
   }
 
+  claim before State.correct(_, rack, item) { member.is_lead and request == :correct(rack, item) }
   claim before State.remove(_, rack, item) { member.is_lead and request == :remove(rack, item) }
   claim before State.recall(_, rack, item, holder) {
     member.is_lead and request == :recall(rack, item, holder)
@@ -96,6 +97,7 @@ fn respond(
   }
 
   claim if succeeds and request is :plan(_, _) { State.plan returned _ }
+  claim if succeeds and request is :correct(_, _) { State.correct returned _ }
   claim if succeeds and request is :remove(_, _) { State.remove returned _ }
   claim if succeeds and request is :recall(_, _, _) { State.recall returned _ }
   claim if succeeds and request is :report(_, _, _) { State.report returned _ }
