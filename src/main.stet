@@ -23,17 +23,18 @@ claim never uses State.unpark except [talk.respond]
 claim never uses State.pause except [talk.respond]
 claim never uses State.resume except [talk.respond]
 
-// A job isn't reported on, parked or handed out until the same change has ended the lapsed offers.
+// A change ends the lapsed offers before a job is reported on, parked, corrected or handed out.
 claim before State.assign(_, _, _) inside Dispatcher.change { State.end_lapsed_offers called }
 claim before State.report(_, _, _, _, _) inside Dispatcher.change { State.end_lapsed_offers called }
 claim before State.park(_, _, _, _, _) inside Dispatcher.change { State.end_lapsed_offers called }
+claim before State.correct(_, _, _) inside Dispatcher.change { State.end_lapsed_offers called }
 
 type AcceptTime = Duration where 1s <= it <= 24h, "has to be from 1s to 24h"
 
 // Hands rack-mounting jobs to technicians' handhelds.
 data Options is cli.Cli {
-  listen: net.Address,  // where handhelds connect
-  lead: List<Text>,  // a name in TOKENS that may plan, correct, remove, recall and pause
+  listen: net.Address,              // where handhelds connect
+  lead: List<Text>,                 // who in TOKENS may plan, correct, remove, recall and pause
   accept_within: AcceptTime = 30s,  // how long a technician has to accept an offer
 }
 
