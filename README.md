@@ -3,7 +3,7 @@
 A TCP server that hands rack-mounting jobs to technicians' handhelds. A lead plans each rack, and the
 handhelds wait in line. A job is handed out only once every heavier item below it is mounted, and
 while nobody has a job whose span overlaps or touches it. A job that can't be done can be parked, and
-a lead can pause a rack. Each change is on disk before its reply.
+a lead can pause a rack or correct an item. Each change is on disk before its reply.
 
 ## Running it
 `stet build` writes tmp/main. Give each person a random token of at least 16 bytes, and not these:
@@ -56,15 +56,19 @@ These are for leads only, and reply `OK`:
 | Request | What it does |
 |-|-|
 | `PLAN rack item span weight …` | Adds all of the items to the rack and to the end of the line, or none of them. Send a rack's whole list in one line, or a light item may go out before the server knows of a heavy one under it. A rack holds 200 items. |
+| `CORRECT rack item span weight` | Gives an existing item that span and weight. It keeps its place in line, its status, its technician and any reason for parking, and an open offer lapses when it would have. It can be repeated. |
 | `RECALL rack item technician` | Takes a job from that technician and puts it back in line, or gets `ERR not_theirs` if someone else has it by now. The technician isn't told, so check that they've stopped. |
 | `REMOVE rack item` | Forgets an item that nobody holds, whether it's waiting, parked or mounted. |
 | `PAUSE rack reason` | Stops offers in an existing rack, and ends those that aren't yet accepted. Accepted jobs stay with their holders, and every other request works as usual. Pausing again replaces the name and reason. The pause outlives the rack's last item, and covers items that are planned later. |
 | `RESUME rack` | Ends the pause, or gets `ERR not_paused`. Parked jobs stay parked, and an empty rack is forgotten. |
 
-**To correct an item,** a lead pauses its rack, removes the item, plans it and resumes. The pause
-keeps lighter gear from going out in between, and the item joins the end of the line. An accepted job
-is still in progress during a pause, so first recall the item itself, or a lighter one above it, or
-wait until it's finished. Otherwise `REMOVE` gets `ERR in_progress`, or `PLAN` gets `ERR too_late`.
+**To correct an item,** a lead sends `CORRECT` with its right span and weight, as in
+`CORRECT r1 ups 1-2 42000`. The item may be waiting, parked, offered, accepted or mounted, and its rack
+may be paused. Offers, `RACK` and `STOPS` go by the new figures at once. The item's holder only gets
+them from `NEXT`, so tell them if it has moved. A correction is refused if it would make an offered or
+accepted job unsafe, be it the item's own or another. Then recall that job, or wait until it's done.
+- `ERR too_late`: that job would have a heavier item unmounted below it.
+- `ERR too_close`: that job would overlap or touch another that's offered or accepted.
 
 A refused request gets `ERR reason` and changes nothing. src/refusal.stet lists the reasons. Accepting
 an offer too late gets `ERR not_yours`. If the disk fails or memory is full, the reply is
@@ -79,6 +83,8 @@ Of every state that's saved, whichever change made it (src/rack.stet, and `rules
 - A technician holds at most one job, in all the racks.
 - No two items in a rack have the same name, and no two jobs have the same place in line. A new job
   goes behind all earlier ones, and no job ever changes its place.
+- A change that gives an item another span or weight does so for one item, and changes nothing else,
+  except that offers may lapse.
 - No change hands out a parked job. A paused rack has no offers, and a job is only held there by a
   technician who had accepted it before the pause.
 - A rack only stands still for a pause or a parked job: if it isn't paused, nobody holds a job in it
@@ -101,16 +107,21 @@ Of each change (src/state.stet and src/rack.stet):
 - A removal or a `RESUME` forgets the rack just if it leaves neither an item nor a pause.
 - A plan adds all of its items in order, or none. It's refused just if a name is repeated, the rack
   would have over 200 items, or an item would go under a lighter one that's in progress.
+- A correction gives the item that it names the new span and weight, and changes nothing else in any
+  rack, not even the time of an offer. No other kind of change alters a span or a weight.
+- A correction is refused just if the item doesn't exist, or it would break the weight order or the
+  spacing of a job in progress. It then changes nothing. The figures that an item already has are
+  never refused.
 - Given the time that an offer stays open, every lapsed offer is ended, and no other job is touched.
 - A job that's given back, recalled or found to have lapsed is at once safe to offer again, though
   in a paused rack it waits.
 
 Of each request, once it has been parsed (src/talk.stet and src/main.stet):
-- Only a lead's request plans, removes, recalls, pauses or resumes. A report, an offer, a park, an
-  unpark or a pause is in the name of whoever signed in, and a change gets the rack, items, holder
-  and reason that the request gave.
+- Only a lead's request plans, corrects, removes, recalls, pauses or resumes. A report, an offer, a
+  park, an unpark or a pause is in the name of whoever signed in, and a change gets the rack, items,
+  figures, holder and reason that the request gave. Only `CORRECT` makes a correction.
 - The job that a technician already holds is looked up by their own name.
-- Lapsed offers are ended before any report, park or offer, in the same change.
+- Lapsed offers are ended before any report, park, correction or offer, in the same change.
 - A request isn't confirmed unless the store has said that its change was saved.
 
 The proofs take the store's word for its tables, indexes and saving, and assume that the data was
@@ -123,16 +134,17 @@ The order of waiting handhelds and that they're woken, how long an offer stays o
 signs in and that it stays secret, who is a lead, the text of requests and replies, which error a
 refusal gets, all that `STOPS` lists and counts, and that confirmed changes survive a crash.
 - src/main.tests has examples of each command, on a simulated network, disk and clock, and
-  src/stops.tests has one long example of parking and pausing.
+  src/stops.tests has one long example of parking, pausing and correcting.
 - src/histories.tests compares the server with a plain model: one request at a time, handhelds
   waiting in line, concurrent requests while offers lapse, and each kind of change while something
   fails.
 - src/crews.tests checks spacing and weight order at every step of simulated crews, who park jobs,
   and whose lead plans, recalls, removes, unparks and pauses as they work. `stet test --thorough`
   tries each single crash, power failure and disk fault in the part of a shift that has faults. The
-  three longest tests each have the steps for about half of the usual 200 random runs.
+  three longest tests each have the steps for about half of the usual 200 random runs. These crews
+  get no corrections.
 - test/run.stet parks, pauses and lists ten 200-item racks on the built server, and then has 300
-  technicians fill them.
+  technicians fill them. It corrects every item, kills the server and reads them back.
 
 ## The code
 gear.stet, job.stet and rack.stet have the rules for one rack, and state.stet saves the racks and
