@@ -77,6 +77,13 @@ request again. The server closes the connection after a failed sign-in, an unkno
 `ERR line_too_long` (over 20,000 bytes) or `ERR server_full`.
 
 ## What's proved
+A job is *in progress*, and its technician *holds* it, while it's offered or accepted. One item is
+*below* another if it starts at a lower unit. A job is *safe* to offer if every heavier item below it
+is mounted, and it doesn't overlap or touch a job in progress.
+
+These rules are about the server's records. A technician isn't told of a correction or a recall, so
+they may still be working at a span that the server takes to be free.
+
 Of every state that's saved, whichever change made it (src/rack.stet, and `rules` in src/state.stet):
 - No job is offered or accepted while a heavier item below it is unmounted, parked or not.
 - There's always a free unit between two jobs in progress in a rack.
@@ -87,32 +94,35 @@ Of every state that's saved, whichever change made it (src/rack.stet, and `rules
   except that offers may lapse.
 - No change hands out a parked job. A paused rack has no offers, and a job is only held there by a
   technician who had accepted it before the pause.
-- A rack only stands still for a pause or a parked job: if it isn't paused, nobody holds a job in it
-  and any is waiting with no heavier item parked below, one can be offered.
+- A rack with waiting jobs has one to offer, unless it's paused, someone holds a job in it, or every
+  waiting job has a heavier item parked below. An accepted job never lapses, so a technician who
+  goes silent can hold up a rack until a lead recalls the job.
 
-Of each change (src/state.stet and src/rack.stet):
-- A technician who has no job is offered the first one in the whole line that's safe, and is neither
-  parked nor in a paused rack, whenever there is one. One who has a job gets that one again.
-- A report, a recall, a removal, a park or an unpark changes the item that it names, and nothing else
-  in any rack.
+Of each change (src/state.stet and src/rack.stet). Where one "works", saving it can still fail, and
+it's only tested that a request for it isn't turned away earlier:
+- When their turn comes, a technician who has no job is offered the first safe one in the whole line
+  that's neither parked nor in a paused rack, if there is one. One who has a job gets that one again.
+- A report (`ACCEPT`, `MOUNTED` or `RETURN`), a recall, a removal, a park or an unpark changes the
+  item that it names, and nothing else in any rack.
 - `ACCEPT` and `RETURN` work for the job's holder and nobody else, and `MOUNTED` only for the
   technician who accepted it. The job is then accepted or mounted in their name, or is waiting.
-- A recall works just if the technician that it names holds the job, and nobody else loses theirs.
-  A removal works just if nobody holds the job.
-- `PARK` works just for the job's holder, for whoever parked it, and for a lead if it's waiting or
-  parked. The job is then parked with their name and reason. `UNPARK` works just on a parked job, for
-  whoever parked it or a lead, and the job is then waiting.
-- `PAUSE` works just if the rack exists. It ends that rack's offers, and touches no other job.
-  `RESUME` works just if the rack is paused, and touches no job. Nothing else changes a pause.
-- A removal or a `RESUME` forgets the rack just if it leaves neither an item nor a pause.
-- A plan adds all of its items in order, or none. It's refused just if a name is repeated, the rack
-  would have over 200 items, or an item would go under a lighter one that's in progress.
+- A recall works exactly when the technician that it names holds the job, and nobody else loses
+  theirs. A removal works exactly when nobody holds the job.
+- `PARK` works for the job's holder, for whoever parked it, and for a lead if it's waiting or
+  parked, and for nobody else. The job is then parked with their name and reason.
+- `UNPARK` works exactly when the job is parked, and the sender parked it or is a lead. The job is
+  then waiting.
+- `PAUSE` works exactly when the rack exists. It ends that rack's offers, and touches no other job.
+  `RESUME` works exactly when the rack is paused, and touches no job. Nothing else changes a pause.
+- A removal or a `RESUME` forgets the rack exactly when it leaves neither an item nor a pause.
+- A plan adds all of its items in order, or none. It's refused exactly when a name is repeated, the
+  rack would have over 200 items, or an item would go under a lighter one that's in progress.
 - A correction gives the item that it names the new span and weight, and changes nothing else in any
   rack, not even the time of an offer. No other kind of change alters a span or a weight.
-- A correction is refused just if the item doesn't exist, or it would break the weight order or the
-  spacing of a job in progress. It then changes nothing. The figures that an item already has are
-  never refused.
-- Given the time that an offer stays open, every lapsed offer is ended, and no other job is touched.
+- A correction is refused exactly when the item doesn't exist, or it would break the weight order or
+  the spacing of a job in progress. It then changes nothing. The figures that an item already has
+  are never refused.
+- A check for lapsed offers ends all of them, and touches no other job.
 - A job that's given back, recalled or found to have lapsed is at once safe to offer again, though
   in a paused rack it waits.
 
@@ -121,8 +131,10 @@ Of each request, once it has been parsed (src/talk.stet and src/main.stet):
   park, an unpark or a pause is in the name of whoever signed in, and a change gets the rack, items,
   figures, holder and reason that the request gave. Only `CORRECT` makes a correction.
 - The job that a technician already holds is looked up by their own name.
-- Lapsed offers are ended before any report, park, correction or offer, in the same change.
-- A request isn't confirmed unless the store has said that its change was saved.
+- The check for lapsed offers comes before any report, park, correction or offer, in the same
+  change.
+- A request only succeeds if the store has said that its change was saved. That a failure is then
+  sent as `ERR`, and never as `OK`, is only tested.
 
 The proofs take the store's word for its tables, indexes and saving, and assume that the data was
 written by this server. They're about calls that return, and don't rule out a panic. At run time,
@@ -130,9 +142,10 @@ the store also checks the weight order, the spacing and that a paused rack has n
 saves a rack or loads one, and that nobody holds jobs in two racks.
 
 ## What's only tested
-The order of waiting handhelds and that they're woken, how long an offer stays open, who a token
-signs in and that it stays secret, who is a lead, the text of requests and replies, which error a
-refusal gets, all that `STOPS` lists and counts, and that confirmed changes survive a crash.
+That waiting handhelds get their turns, in order, and are told of the job that they were given. How
+long an offer stays open, and that it lapses even if no request comes. Who a token signs in, that it
+stays secret, and who is a lead. The text of requests and replies, which error a refusal gets, and
+all that `RACK` and `STOPS` list and count. That confirmed changes survive a crash.
 - src/main.tests has examples of each command, on a simulated network, disk and clock, and
   src/stops.tests has one long example of parking, pausing and correcting.
 - src/histories.tests compares the server with a plain model: one request at a time, handhelds
