@@ -602,6 +602,16 @@ test "a correction can't make two jobs in progress overlap or touch" {
   })
 }
 
+test "a correction can't free the units beside a technician who is at work" {
+  with_server(() => {
+    expect send("lee", "PLAN r a 10-11 9000 b 12-13 9000") == "OK"
+    expect send("ann", "NEXT\nACCEPT r a") == "OFFER r a 10-11 9000\nOK"
+    reply = send("lee", "CORRECT r a {each("20-21", "10-10", "9-10", "11-11", "11-12")} 9000")
+    expect send("bob", "NEXT 0") == "NONE"
+    expect reply == "ERR in_progress"
+  })
+}
+
 test "a corrected offer lapses when it would have, and is then no obstacle" {
   with_server(() => {
     expect send("lee", "PLAN r1 a 5-5 5 b 9-9 9") == "OK"

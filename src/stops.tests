@@ -145,5 +145,29 @@ test "a crew works around missing gear, power work and a wrong plan" {
     expect send("ann", "NEXT 0") == "NONE"
     expect send("lee", "RESUME r2") == "OK"
     expect send("ann", "NEXT 0") == "OFFER r2 fw 12-13 26000"
+
+    // An offered job can't be moved.
+    expect send("lee", "PLAN r2 kvm 14-14 26000") == "OK"
+    expect send("lee", "CORRECT r2 fw 20-21 26000") == "ERR in_progress"
+    expect send("bob", "NEXT 0") == "NONE"
+    expect send("ann", "NEXT 0") == "OFFER r2 fw 12-13 26000"
+
+    // An accepted job can grow, but not shrink.
+    expect send("ann", "ACCEPT r2 fw") == "OK"
+    expect send("lee", "CORRECT r2 fw 12-12 26000") == "ERR in_progress"
+    expect send("lee", "CORRECT r2 fw 11-13 27000") == "OK"
+    expect send("lee", "CORRECT r2 fw 11-13 25000") == "ERR too_late"
+    expect send("lee", "CORRECT r2 fw 20-22 25000") == "ERR in_progress"
+
+    // Once it's mounted, its record can be moved.
+    expect send("ann", "MOUNTED r2 fw") == "OK"
+    expect send("lee", "CORRECT r2 fw 10-12 27000") == "OK"
+    listing = """
+      OK 3
+      srv 1-2 26000 parked lee not-delivered
+      fw 10-12 27000 mounted ann
+      kvm 14-14 26000 waiting
+      """
+    expect send("bob", "RACK r2") == listing
   })
 }
