@@ -264,6 +264,10 @@ spec fn are_apart(one: Job, other: Job) -> Bool {
   other.item.span.bottom - one.item.span.top >= 2 or one.item.span.bottom - other.item.span.top >= 2
 }
 
+pub spec fn covers(outer: Item, inner: Item) -> Bool {
+  outer.span.bottom <= inner.span.bottom and inner.span.top <= outer.span.top
+}
+
 pub spec fn is_safe_to_offer(jobs: [Job], job: Job) -> Bool {
   job.status is :waiting and every other in jobs {
     not is_missing_under(other, job) and (are_apart(other, job) or not is_held(other))

@@ -6,9 +6,9 @@ import ./crew { Member }
 import ./gear { Item, Name }
 import ./job { Job, OfferWindow, Report, Stop }
 import ./rack {
-  Holdup, is_as_reported, is_held, is_held_by, is_lapsed, is_parked_as, is_safe_to_offer, may_add,
-  may_correct, may_park, may_report, may_unpark, only_item_changed, only_lapsed_offers_ended,
-  only_offers_ended, only_status_changed, Rack,
+  covers, Holdup, is_as_reported, is_held, is_held_by, is_lapsed, is_parked_as, is_safe_to_offer,
+  may_add, may_correct, may_park, may_report, may_unpark, only_item_changed,
+  only_lapsed_offers_ended, only_offers_ended, only_status_changed, Rack,
 }
 import ./refusal { Refusal }
 
@@ -79,6 +79,7 @@ pub State is saved_state.Stored {
     proved require after.keeps_places(before)
     proved require after.keeps_figures(before) or after.only_corrects_one_item(before)
     proved require if before.is_valid() { after.starts_no_stopped_job(before) }
+    proved require if before.is_valid() { after.keeps_held_units(before) }
   }
 }
 
@@ -526,6 +527,18 @@ spec fn State.starts_no_stopped_job(self, before: State) -> Bool {
               was.status is :accepted(_) and was.status == job.status
             }
         }
+      }
+    }
+  }
+}
+
+// A job that's held has every unit that it had before. So its span covers each one that its holder
+// was given, and whatever is apart from that span is apart from those too.
+spec fn State.keeps_held_units(self, before: State) -> Bool {
+  every rack: Name {
+    every job in @jobs_in(rack) {
+      every was in before.jobs_in(rack) {
+        if is_held(job) and was.item.name == job.item.name { covers(job.item, was.item) }
       }
     }
   }
