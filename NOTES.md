@@ -1,20 +1,17 @@
 # Notes
 
 ## Open questions about the spec
-- **Is it right to refuse a correction that clashes with a job in progress?** The ticket allows one
-  for an item in any state, but rules 1 and 2 come first. So it gets `ERR too_late` or
-  `ERR too_close`, even if that job is only offered, and the lead has to recall the job or wait.
-- **Should a holder have to hear that their job has moved?** They aren't told, as the ticket asks,
-  and `ACCEPT` has no figures. So they may work at the old span while its neighbors are handed out,
-  or report the job mounted at the new one. README.md has the lead tell them.
+- **Should `ACCEPT` say which offer it accepts?** Rule 2 covers the spans that I was given since I
+  last came to hold the job. If my offer ends, the job is moved, and I'm offered it again but never
+  get that reply, then my `ACCEPT` of the first offer accepts the second.
 
 ## Rules that must always hold
 A job is *in progress* from the moment it's offered until it's mounted, parked or back in line.
 
 1. I'm never handed a job while a heavier item below it in that rack is still unmounted, even if
    that item is parked. No plan or correction puts one there while my job is in progress.
-2. Nobody has a job in progress whose span overlaps or touches mine in the same rack, even after a
-   correction.
+2. While I hold a job, nobody else has one in progress that overlaps or touches any span that I was
+   given for it, or its corrected span.
 3. A job that I hold is nobody else's, and nobody else can accept, finish, return or park it. A lead
    can take it from me only by naming me, except that a pause makes an unaccepted offer lapse.
 4. A job that's given back, not accepted in time or unparked waits again in its original place in

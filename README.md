@@ -64,11 +64,19 @@ These are for leads only, and reply `OK`:
 
 **To correct an item,** a lead sends `CORRECT` with its right span and weight, as in
 `CORRECT r1 ups 1-2 42000`. The item may be waiting, parked, offered, accepted or mounted, and its rack
-may be paused. Offers, `RACK` and `STOPS` go by the new figures at once. The item's holder only gets
-them from `NEXT`, so tell them if it has moved. A correction is refused if it would make an offered or
-accepted job unsafe, be it the item's own or another. Then recall that job, or wait until it's done.
+may be paused. Offers, `RACK` and `STOPS` go by the new figures at once. The item's holder isn't told,
+and only gets them from `NEXT`. A correction is refused if it would make an offered or accepted job
+unsafe, be it the item's own or another. Then recall that job, or wait until it's done. The reply is
+the first of these that applies:
+- `ERR in_progress`: that job's new span doesn't include all of its present one. So while it's offered
+  or accepted, a job can grow, but can't shrink or move.
 - `ERR too_late`: that job would have a heavier item unmounted below it.
 - `ERR too_close`: that job would overlap or touch another that's offered or accepted.
+
+**To move a job that's offered or accepted,** first `PAUSE` its rack, which ends an offer and keeps
+the job from going out again. If it's accepted, have its holder stop and `RETURN` it, or `RECALL` it
+once they've stopped. Then `CORRECT` it, and `RESUME`. It keeps its place in line. Or, if it's going in
+at the right units anyway, correct its record once it's mounted.
 
 A refused request gets `ERR reason` and changes nothing. src/refusal.stet lists the reasons. Accepting
 an offer too late gets `ERR not_yours`. If the disk fails or memory is full, the reply is
@@ -81,12 +89,13 @@ A job is *in progress*, and its technician *holds* it, while it's offered or acc
 *below* another if it starts at a lower unit. A job is *safe* to offer if every heavier item below it
 is mounted, and it doesn't overlap or touch a job in progress.
 
-These rules are about the server's records. A technician isn't told of a correction or a recall, so
-they may still be working at a span that the server takes to be free.
+These rules are about the server's records. A technician isn't told of a recall, so they may still be
+working at a span that the server takes to be free.
 
 Of every state that's saved, whichever change made it (src/rack.stet, and `rules` in src/state.stet):
 - No job is offered or accepted while a heavier item below it is unmounted, parked or not.
-- There's always a free unit between two jobs in progress in a rack.
+- There's always a free unit between two jobs in progress in a rack. No change takes a unit from a
+  job that's held, so that goes for every span that it has had while it's been held.
 - A technician holds at most one job, in all the racks.
 - No two items in a rack have the same name, and no two jobs have the same place in line. A new job
   goes behind all earlier ones, and no job ever changes its place.
@@ -119,9 +128,9 @@ it's only tested that a request for it isn't turned away earlier:
   rack would have over 200 items, or an item would go under a lighter one that's in progress.
 - A correction gives the item that it names the new span and weight, and changes nothing else in any
   rack, not even the time of an offer. No other kind of change alters a span or a weight.
-- A correction is refused exactly when the item doesn't exist, or it would break the weight order or
-  the spacing of a job in progress. It then changes nothing. The figures that an item already has
-  are never refused.
+- A correction is refused exactly when the item doesn't exist, or it would take a unit from a job in
+  progress, or break the weight order or the spacing of one. It then changes nothing. The figures
+  that an item already has are never refused.
 - A check for lapsed offers ends all of them, and touches no other job.
 - A job that's given back, recalled or found to have lapsed is at once safe to offer again, though
   in a paused rack it waits.

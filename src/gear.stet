@@ -20,6 +20,8 @@ pub fn Span.touches(self, other: Span) -> Bool {
   @bottom <= other.top + 1 and other.bottom <= @top + 1
 }
 
+pub fn Span.includes(self, other: Span) -> Bool { @bottom <= other.bottom and other.top <= @top }
+
 // Whether this item has to be in place before `other` can go in.
 pub fn Item.must_precede(self, other: Item) -> Bool {
   @weight > other.weight and @span.bottom < other.span.bottom

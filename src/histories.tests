@@ -17,6 +17,9 @@ fn any_figures() -> Text {
   "{bottom}-{bottom + Sim.below(3)} {1 + Sim.below(3)}"
 }
 
+// A span that often includes the one that a job has, so that a job in progress can take it.
+fn any_wide_figures() -> Text { "{1 + Sim.below(3)}-{5 + Sim.below(5)} {1 + Sim.below(3)}" }
+
 fn any_plan() -> Text { "PLAN {any_job()} {any_figures()}" }
 
 // The offers that technicians have had, each as "rack item technician". Some are long over.
@@ -61,7 +64,7 @@ fn any_lead_request() -> Text {
     2 => "RACK r{Sim.below(2)}"
     3..=5 => any_plan()
     6 => "CORRECT {any_job()} {any_figures()}"
-    7 => "CORRECT {any_recent_job()} {any_figures()}"
+    7 => "CORRECT {any_recent_job()} {sim.one_of([any_figures(), any_wide_figures()])}"
     else => any_lead_stop_request()
   }
 }
@@ -261,6 +264,7 @@ test "an ACCEPT that races the end of its offer wins or loses cleanly" {
         "REMOVE r1 a",
         "PLAN r1 heavy 1-1 9",
         "CORRECT r1 a 4-4 6",
+        "CORRECT r1 a 3-4 6",
         "PARK r1 a lost",
         "PAUSE r1 lunch",
       ])
@@ -312,7 +316,7 @@ test "a correction that races an offer either blocks it or is refused" {
 
     simulate(only: [], () => {
       maybe_slow_the_disk()
-      (figures, refusal) = sim.one_of([("1-1 6", "ERR too_late"), ("8-8 5", "ERR too_close")])
+      (figures, refusal) = sim.one_of([("1-1 6", "ERR too_late"), ("1-8 5", "ERR too_close")])
       steps = [
         Step { who: "lee", request: "CORRECT r1 a {figures}" },
         Step { who: "bob", request: "NEXT 0" },
@@ -386,7 +390,7 @@ const corrected_shift: List<Step> = [
   Step { who: "lee", request: "PLAN r1 a 1-1 5" },
   Step { who: "lee", request: "CORRECT r1 a 2-2 6" },
   Step { who: "ann", request: "NEXT 0" },
-  Step { who: "lee", request: "CORRECT r1 a 3-4 7" },
+  Step { who: "lee", request: "CORRECT r1 a 2-4 7" },
   Step { who: "ann", request: "ACCEPT r1 a" },
   Step { who: "ann", request: "MOUNTED r1 a" },
   Step { who: "lee", request: "CORRECT r1 a 5-5 8" },

@@ -537,17 +537,17 @@ fn each_status() -> (Text, Text) {
 
 test "a correction changes only the figures, can be repeated, and survives a power failure" {
   with_server(() => {
-    expect send("lee", "PLAN r1 a 1-2 5 b 20-20 9\nPLAN r2 a 1-2 5") == "OK\nOK"
+    expect send("lee", "PLAN r1 a 2-3 5 b 20-20 9\nPLAN r2 a 1-2 5") == "OK\nOK"
     (requests, status) = each_status()
     expect not send("ann", requests).contains("ERR")
 
-    // The item is no obstacle to itself, though it's now lighter, higher and overlaps where it was.
-    for _ in 0..2 { expect send("lee", "CORRECT r1 a 2-3 4") == "OK" }
+    // The item is no obstacle to itself, though it's now heavier, lower and overlaps where it was.
+    for _ in 0..2 { expect send("lee", "CORRECT r1 a 1-4 6") == "OK" }
 
     power_loss()
     start([])
     reconnect(["lee"])
-    expect send("lee", "RACK r1") == "OK 2\na 2-3 4 {status}\nb 20-20 9 waiting"
+    expect send("lee", "RACK r1") == "OK 2\na 1-4 6 {status}\nb 20-20 9 waiting"
     expect send("lee", "RACK r2") == "OK 1\na 1-2 5 waiting"
   })
 }
@@ -576,29 +576,36 @@ test "nor can it move one there, even in a paused rack, until the job is recalle
     expect send("ann", "NEXT\nACCEPT r1 light") == "OFFER r1 light 5-5 1\nOK"
     if each(false, true) { expect send("lee", "PAUSE r1 lunch") == "OK" }
 
-    correction = each("CORRECT r1 heavy 4-4 9", "CORRECT r1 light 10-10 1")
-    expect send("lee", correction) == "ERR too_late"
+    (correction, refusal) = each(
+      ("CORRECT r1 heavy 4-4 9", "ERR too_late"),
+      ("CORRECT r1 light 10-10 1", "ERR in_progress"),
+    )
+    expect send("lee", correction) == refusal
     expect send("lee", "RECALL r1 light ann\n{correction}") == "OK\nOK"
   })
 }
 
 test "a correction can't make two jobs in progress overlap or touch" {
   with_server(() => {
-    expect send("lee", "PLAN r1 b 5-6 5 a 20-20 5") == "OK"
+    (first, apart, near) = each(
+      ("20-20", "8-20", "7-20"),
+      ("20-20", "8-20", "6-20"),
+      ("1-1", "1-3", "1-4"),
+      ("1-1", "1-3", "1-9"),
+    )
+    expect send("lee", "PLAN r1 b 5-6 5 a {first} 5") == "OK"
     expect send("bob", "NEXT") == "OFFER r1 b 5-6 5"
     (requests, status) = each_status()
     expect not send("ann", requests).contains("ERR")
-    for apart in ["3-3", "8-8"] { expect send("lee", "CORRECT r1 a {apart} 5") == "OK" }
+    expect send("lee", "CORRECT r1 a {apart} 5") == "OK"
 
-    near = each("3-4", "6-6", "7-8", "1-9")
-    (reply, span) = if status is "offered ann" | "accepted ann" {
-      ("ERR too_close", "8-8")
-    } else {
-      ("OK", near)
-    }
-
+    is_held = status is "offered ann" | "accepted ann"
+    (reply, span) = if is_held { ("ERR too_close", apart) } else { ("OK", near) }
     expect send("lee", "CORRECT r1 a {near} 5") == reply
     expect send("lee", "RACK r1") == "OK 2\nb 5-6 5 offered bob\na {span} 5 {status}"
+
+    // Only a job that nobody holds can be moved, and that refusal comes first.
+    expect send("lee", "CORRECT r1 a 6-6 5") == if is_held { "ERR in_progress" } else { "OK" }
   })
 }
 
@@ -612,14 +619,29 @@ test "a correction can't free the units beside a technician who is at work" {
   })
 }
 
+test "a job in progress can be moved as README.md says, and goes to nobody meanwhile" {
+  with_server(() => {
+    expect send("lee", "PLAN r1 a 10-11 5") == "OK"
+    expect send("ann", "NEXT") == "OFFER r1 a 10-11 5"
+    is_accepted = each(false, true)
+    if is_accepted { expect send("ann", "ACCEPT r1 a") == "OK" }
+    expect send("bob", "NEXT") == ""
+
+    expect send("lee", "PAUSE r1 moving") == "OK"
+    if is_accepted { expect send("lee", "RECALL r1 a ann") == "OK" }
+    expect send("lee", "CORRECT r1 a 20-21 5\nRESUME r1") == "OK\nOK"
+    expect receive("bob") == "OFFER r1 a 20-21 5"
+  })
+}
+
 test "a corrected offer lapses when it would have, and is then no obstacle" {
   with_server(() => {
     expect send("lee", "PLAN r1 a 5-5 5 b 9-9 9") == "OK"
     expect send("ann", "NEXT") == "OFFER r1 a 5-5 5"
     move_clock(20s)
-    expect send("lee", "CORRECT r1 a 6-6 5") == "OK"
+    expect send("lee", "CORRECT r1 a 5-6 5") == "OK"
     expect receive("ann") == ""
-    expect send("ann", "NEXT") == "OFFER r1 a 6-6 5"
+    expect send("ann", "NEXT") == "OFFER r1 a 5-6 5"
     expect send("lee", "CORRECT r1 b 1-1 9") == "ERR too_late"
 
     move_clock(10s)
@@ -648,8 +670,8 @@ test "a correction that's repeated after a failed save is only confirmed once it
 
 test "the jobs that a correction frees go to the waiting handhelds, in order" {
   with_server(() => {
-    expect send("lee", "PLAN r1 big 1-90 5 a 20-20 5 b 30-30 5") == "OK"
-    expect send("ann", "NEXT\nACCEPT r1 big") == "OFFER r1 big 1-90 5\nOK"
+    expect send("lee", "PLAN r1 big 1-9 6 a 20-20 5 b 30-30 5") == "OK"
+    expect send("ann", "NEXT\nACCEPT r1 big") == "OFFER r1 big 1-9 6\nOK"
     for name in ["cy", "bob"] { expect send(name, "NEXT") == "" }
 
     expect send("lee", "CORRECT r1 big 1-9 5") == "OK"

@@ -103,6 +103,10 @@ fn Model.correct(edit self, span: Str, weight: Str, at: Size) -> Text {
   (bottom, top) = span.cut('-')
   var line = copy @line
   line[at] = Entry { ..line[at], bottom: number(bottom), top: number(top), weight: number(weight) }
+  for unit in @line[at].bottom..=@line[at].top {
+    is_kept = line[at].bottom <= unit <= line[at].top
+    if @line[at].is_held() and not is_kept { return "ERR in_progress" }
+  }
 
   held = line.filter(entry => entry.is_held())
   unmounted = line.filter(entry => entry.stage is not :mounted)

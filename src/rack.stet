@@ -68,6 +68,11 @@ pub fn Rack.correct(edit self, at: Size, item: Item) {
   // The figures that it already has are never refused, so a lead can always send a request again.
   claim if (old @jobs)[at].item == item { succeeds }
 
+  // Its holder isn't told, and may be at work on any unit of the present span.
+  if @jobs[at].is_in_progress() and not item.span.includes(@jobs[at].item.span) {
+    fail Refusal.in_progress
+  }
+
   corrected = Job { ..@jobs[at], item }
   others = @jobs[..at] + @jobs[at + 1..]
   if others.any(other => corrected.is_too_early_for(other) or other.is_too_early_for(corrected)) {
@@ -282,10 +287,11 @@ pub spec fn may_add(jobs: [Job], item: Item) -> Bool {
   }
 }
 
-// With its new figures, the job and each other one still keep the weight order and the spacing.
+// A job that's held loses no unit. With its new figures, the job and each other one still keep the
+// weight order and the spacing.
 pub spec fn may_correct(jobs: [Job], at: Int, item: Item) -> Bool {
   job = Job { ..jobs[at], item }
-  every i, other in jobs {
+  (covers(item, jobs[at].item) or not is_held(job)) and every i, other in jobs {
     if i != at {
       not (is_held(job) and is_missing_under(other, job))
         and not (is_held(other) and is_missing_under(job, other))

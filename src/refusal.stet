@@ -13,7 +13,7 @@ pub type Refusal =
   | no_such_item     // The rack has no item with that name.
   | not_yours        // The technician doesn't hold that job, or didn't park it.
   | not_accepted     // A job has to be accepted before it's reported mounted.
-  | in_progress      // A job that's held can't be removed, or parked by anyone else.
+  | in_progress      // A job that's held can't be removed, lose a unit or be parked by another.
   | not_in_progress  // Nobody holds the job, so it can't be recalled.
   | not_theirs       // The job is held by someone other than the technician that RECALL names.
   | already_mounted  // A job that's mounted can't be parked.
