@@ -5,10 +5,10 @@ pub const technicians: List<Text> = ["ann", "bob", "cy", "di"]
 
 pub fn token_of(name: Str) -> Text { "a-long-secret-for-{name}" }
 
-// The crew is the technicians and their lead, lee.
+// The crew is the technicians and their leads, lee and lou.
 pub fn crew_settings() -> List<Text> {
-  tokens = (technicians + ["lee"]).map(name => "{name}:{token_of(name)}").join(",")
-  ["TOKENS={tokens}", "--listen", "127.0.0.1:8090", "--lead", "lee"]
+  tokens = (technicians + ["lee", "lou"]).map(name => "{name}:{token_of(name)}").join(",")
+  ["TOKENS={tokens}", "--listen", "127.0.0.1:8090", "--lead", "lee", "--lead", "lou"]
 }
 
 // Sends a request on the named connection, which stays open. Returns the reply, which is empty if

@@ -844,6 +844,21 @@ test "an empty rack is kept for as long as it's paused" {
   })
 }
 
+test "a lead's RESUME leaves another's pause, whether that's older or newer" {
+  with_server(() => {
+    connect(["lou"])
+    expect send("lee", "PLAN r a 1-1 5") == "OK"
+    is_repeated = each(false, true)
+    if is_repeated { expect send("lou", "PAUSE r cabling\nRESUME r") == "OK\nOK" }
+    expect send("lee", "PAUSE r power") == "OK"
+    if not is_repeated { expect send("lou", "PAUSE r cabling") == "OK" }
+
+    reply = send("lou", "RESUME r")
+    expect send("ann", "NEXT 0\nSTOPS") == "NONE\nOK 1\npaused r lee power 1"
+    expect reply == if is_repeated { "ERR not_theirs" } else { "OK" }
+  })
+}
+
 // ## What to chase
 
 test "STOPS goes by rack name in ASCII order, with a pause first and parked jobs in line order" {

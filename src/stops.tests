@@ -169,5 +169,30 @@ test "a crew works around missing gear, power work and a wrong plan" {
       kvm 14-14 26000 waiting
       """
     expect send("bob", "RACK r2") == listing
+
+    // Two leads pause one rack.
+    connect(["lou"])
+    expect send("lou", "PAUSE r2 cabling") == "OK"
+    expect send("lee", "PAUSE r2 power") == "OK"
+    expect send("lou", "PAUSE r2 fibre") == "OK"
+    expect send("bob", "STOPS")
+      == "OK 3\npaused r2 lee power 1\npaused r2 lou fibre 1\nparked r2 srv lee not-delivered 0"
+
+    // After another kill, one pause ends and the other stays.
+    kill()
+    start([])
+    reconnect(["lee", "lou", "ann", "bob"])
+    expect send("lou", "RESUME r2") == "OK"
+    expect send("lou", "RESUME r2") == "ERR not_theirs"
+    expect send("bob", "NEXT 0") == "NONE"
+    expect send("bob", "STOPS") == "OK 2\npaused r2 lee power 1\nparked r2 srv lee not-delivered 0"
+
+    // A lead ends another's pause by name.
+    expect send("bob", "NEXT") == ""
+    expect send("ann", "RESUME r2 lee") == "ERR leads_only"
+    expect send("lou", "RESUME r2 ann") == "ERR not_theirs"
+    expect send("lou", "RESUME r2 lee") == "OK"
+    expect receive("bob") == "OFFER r2 kvm 14-14 26000"
+    expect send("lou", "RESUME r2 lee") == "ERR not_paused"
   })
 }
