@@ -37,6 +37,13 @@ pub type Rack { pub readonly jobs: List<Job> = [], pub readonly paused: Stop? = 
     }
   }
 
+  // Only a resume ends a lead's pause.
+  claim every method except [resume] {
+    every lead: Name {
+      if (old self).reason_of(lead) is not none { @reason_of(lead) is not none }
+    }
+  }
+
 pub Rack is store.Row
 
 // A pause or a parked job, and the number of waiting jobs that it holds up.
@@ -252,6 +259,11 @@ pub fn Rack.holdups(self, name: Name) -> List<Holdup> {
 
 // ## The claims' terms
 // These repeat the spec's words, and call none of the code that they check.
+
+// Returns why this lead has paused the rack, if they have.
+pub spec fn Rack.reason_of(self, lead: Name) -> Name? {
+  if @paused is some(stop) and stop.who == lead { stop.reason } else { none }
+}
 
 pub spec fn is_held(job: Job) -> Bool { job.status is not :waiting | :mounted(_) | :parked(_) }
 

@@ -5,8 +5,10 @@ import server/listener
 import server/saved_state
 import ./crew { Crew, Member }
 import ./dispatch { Dispatcher }
+import ./gear { Name }
 import ./job { Stop }
 import ./protocol { Request }
+import ./rack { Rack }
 import ./refusal { Refusal }
 import ./state { State }
 
@@ -74,6 +76,13 @@ fn respond(
   }
 
   claim before State.resume(_, rack) { member.is_lead and request == :resume(rack) }
+
+  // A lead who names nobody ends no pause but their own.
+  claim before Rack.resume(rack) {
+    every lead: Name {
+      if rack.reason_of(lead) is not none { lead == member.name }
+    }
+  }
 
   // A technician only ever acts in the name that they signed in with.
   claim before State.report(_, rack, item, technician, report) {
