@@ -21,6 +21,7 @@ A job is *in progress* from the moment it's offered until it's mounted, parked o
 6. What the server has confirmed is still so after a crash or a power failure.
 7. I'm never offered a parked job, and nobody can get or accept an offer in a paused rack.
 8. A correction changes one item's span and weight, and nothing else. No other request changes those.
+9. My pause ends only by my own `RESUME`, or one that names me.
 
 ## Other rules
 - All racks share one line of jobs, in the order planned. A blocked job is passed over and keeps its
@@ -55,7 +56,10 @@ A job is *in progress* from the moment it's offered until it's mounted, parked o
   doesn't fit in the memory that's left resets its own connection.
 - `ACCEPT` and `MOUNTED` reply `OK` when they're repeated, even in a paused rack. A repeated `RETURN`
   gets `ERR not_yours`, a repeated `PLAN` gets `ERR duplicate_item`, a repeated `UNPARK` gets
-  `ERR not_parked`, and a repeated `RESUME` gets `ERR not_paused`.
+  `ERR not_parked`, and a repeated `RESUME` gets `ERR not_paused`, or `ERR not_theirs` if another
+  lead's pause is left.
+- Pauses have no numbers. If the same lead pauses the rack again, a `RESUME` of their first pause
+  that's late or repeated ends the second.
 - `RESUME` of a rack that doesn't exist gets `ERR no_such_rack`. So that's also the reply if it's
   repeated for a rack that was empty.
 - Once a lead parks a job again, it's in the lead's name, and the technician who first parked it can

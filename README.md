@@ -12,8 +12,8 @@ a lead can pause a rack or correct an item. Each change is on disk before its re
 
 `--lead` can be repeated, and `--accept-within 45s` changes the 30 seconds that an offer stays open.
 The data is kept in the folder that `DATA` names, or in ./data. The connection isn't encrypted, so
-use a private network or a TLS proxy. Data from before parks and pauses still opens, but once either
-has been used, going back to a release without them takes a backup.
+use a private network or a TLS proxy. Data from earlier releases still opens, but going back to one
+that allowed a rack only one pause, or none, takes a backup.
 
 Here is a session, as in `nc 127.0.0.1 7000`. The lines marked `>` are the ones to type.
 
@@ -49,7 +49,7 @@ ends, and its units run from 1, at the bottom, to 1000. A weight is in whole gra
 | `PARK rack item reason` | Sets your job aside, accepted or not, and frees you. A lead may also park a waiting job. A parked job is never offered, and lighter gear above it still waits. Whoever parked it, or a lead, may park it again, which replaces the name and reason. | `OK`. Otherwise a technician gets `ERR not_yours`, and a lead `ERR in_progress` or `ERR already_mounted` |
 | `UNPARK rack item` | Makes a parked job wait again, in its original place in line. It's for whoever parked it, or a lead. | `OK`, or `ERR not_parked`, or else `ERR not_yours` |
 | `RACK rack` | Lists a rack's jobs. | `OK n`, and n lines of `item span weight status [technician]`, or `item span weight parked who reason` |
-| `STOPS` | Lists what to chase, by rack name in ASCII order. A rack's pause comes first, and counts its waiting jobs. Its parked jobs follow in line order, and each counts the waiting jobs that are lighter and above it. | `OK n`, and n lines of `paused rack who reason count` or `parked rack item who reason count` |
+| `STOPS` | Lists what to chase, by rack name in ASCII order. A rack's pauses come first, by their leads' names in ASCII order, and each counts its waiting jobs. Its parked jobs follow in line order, and each counts the waiting jobs that are lighter and above it. | `OK n`, and n lines of `paused rack who reason count` or `parked rack item who reason count` |
 
 These are for leads only, and reply `OK`:
 
@@ -59,8 +59,8 @@ These are for leads only, and reply `OK`:
 | `CORRECT rack item span weight` | Gives an existing item that span and weight. It keeps its place in line, its status, its technician and any reason for parking, and an open offer lapses when it would have. It can be repeated. |
 | `RECALL rack item technician` | Takes a job from that technician and puts it back in line, or gets `ERR not_theirs` if someone else has it by now. The technician isn't told, so check that they've stopped. |
 | `REMOVE rack item` | Forgets an item that nobody holds, whether it's waiting, parked or mounted. |
-| `PAUSE rack reason` | Stops offers in an existing rack, and ends those that aren't yet accepted. Accepted jobs stay with their holders, and every other request works as usual. Pausing again replaces the name and reason. The pause outlives the rack's last item, and covers items that are planned later. |
-| `RESUME rack` | Ends the pause, or gets `ERR not_paused`. Parked jobs stay parked, and an empty rack is forgotten. |
+| `PAUSE rack reason` | Stops offers in an existing rack, and ends those that aren't yet accepted. Accepted jobs stay with their holders, and every other request works as usual. Each lead has their own pause, and the rack is paused while it has any. Pausing again replaces only the sender's reason. A pause outlives the rack's last item, and covers items that are planned later. |
+| `RESUME rack [name]` | Ends the sender's pause, or else the named person's, even if they've left the crew. It gets `ERR not_paused` if the rack has no pause, and `ERR not_theirs` if it only has other people's. Parked jobs stay parked, and an empty rack is forgotten with its last pause. |
 
 **To correct an item,** a lead sends `CORRECT` with its right span and weight, as in
 `CORRECT r1 ups 1-2 42000`. The item may be waiting, parked, offered, accepted or mounted, and its rack
@@ -121,8 +121,10 @@ it's only tested that a request for it isn't turned away earlier:
   parked, and for nobody else. The job is then parked with their name and reason.
 - `UNPARK` works exactly when the job is parked, and the sender parked it or is a lead. The job is
   then waiting.
-- `PAUSE` works exactly when the rack exists. It ends that rack's offers, and touches no other job.
-  `RESUME` works exactly when the rack is paused, and touches no job. Nothing else changes a pause.
+- `PAUSE` works exactly when the rack exists. It sets the sender's pause, ends that rack's offers,
+  and touches no other pause or job.
+- `RESUME` works exactly when the person that it names, or else its sender, has paused the rack. It
+  ends that pause, and touches no other pause and no job. No other kind of change ends a pause.
 - A removal or a `RESUME` forgets the rack exactly when it leaves neither an item nor a pause.
 - A plan adds all of its items in order, or none. It's refused exactly when a name is repeated, the
   rack would have over 200 items, or an item would go under a lighter one that's in progress.

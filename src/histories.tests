@@ -5,7 +5,7 @@ import tasks
 import server/scenarios { close, move_clock, power_loss, set_disk_fault, start, wait }
 import ./handheld { connect, crew_settings, receive, reconnect, send, technicians, token_of }
 import ./main
-import ./model { Model }
+import ./model { is_lead, Model }
 
 with scenarios, Offers = OfferLog {}
 
@@ -48,14 +48,17 @@ fn any_reason() -> Text { sim.one_of(["lost", "bent"]) }
 
 // A rack is resumed more often than it's paused, so that work mostly goes on.
 fn any_lead_stop_request() -> Text {
-  match Sim.below(6) {
+  match Sim.below(7) {
     0 => "PARK {any_job()} {any_reason()}"
     1 => any_unpark()
     2 => "PAUSE r{Sim.below(2)} {any_reason()}"
     3 => "STOPS"
-    else => "RESUME r{Sim.below(2)}"
+    4 => "RESUME r{Sim.below(2)}"
+    else => "RESUME r{Sim.below(2)} {sim.one_of(["lee", "lou", "lee", "lou", "ann"])}"
   }
 }
+
+fn any_lead() -> Text { sim.one_of(["lee", "lou"]) }
 
 fn any_lead_request() -> Text {
   match Sim.below(11) {
@@ -83,7 +86,7 @@ fn any_technician_request(job: Text?) -> Text {
 
 test "one request at a time, the server answers as the model does" (_seed: sim.Seed) {
   scenarios.run(main.main, settings: crew_settings(), () => {
-    connect(["lee", "ann", "bob", "cy", "di"])
+    connect(["lee", "lou", "ann", "bob", "cy", "di"])
     simulate(only: [], () => {
       var model = Model {}
       for step in 0..160 {
@@ -92,9 +95,14 @@ test "one request at a time, the server answers as the model does" (_seed: sim.S
           model.let_offers_lapse()
         }
 
-        who: Text = if step < 12 or Sim.below(4) == 0 { "lee" } else { sim.one_of(technicians) }
+        who: Text = if step < 12 or Sim.below(4) == 0 {
+          any_lead()
+        } else {
+          sim.one_of(technicians)
+        }
+
         held = model.held_by(who).map(job => "{job.rack} {job.item}")
-        request = if who == "lee" { any_lead_request() } else { any_technician_request(held) }
+        request = if is_lead(who) { any_lead_request() } else { any_technician_request(held) }
         reply = send(who, request)
         expect reply == model.answer(who, request)
         Offers.note(who, reply)
@@ -209,7 +217,7 @@ fn maybe_slow_the_disk() {
 fn record_eight_requests(who: Str) -> List<Call<Step, Text>> {
   var calls = List<Call<Step, Text>>(), held: Text? = none
   for _ in 0..8 {
-    var request = if who == "lee" { any_lead_request() } else { any_technician_request(held) }
+    var request = if is_lead(who) { any_lead_request() } else { any_technician_request(held) }
     if request == "NEXT 0" { request = "NEXT {Sim.below(2)}" }
     call = record(Step { who, request })
     Offers.note(who, call.result else "")
@@ -304,6 +312,28 @@ test "a pause that races a holder and a waiting handheld leaves no offer open" {
         tasks.map(steps, step => [record(step, [0s, 0s, 1ms, 15ms])])
       expect_some_order(first, calls, ["r1"])
       expect not send("lee", "RACK r1").contains("offered")
+    })
+  })
+}
+
+test "two leads who pause and resume at once match some sequential order" {
+  scenarios.run(main.main, settings: crew_settings(), () => {
+    connect(["lee", "lou", "ann"])
+    var first = Model {}
+    for request in ["PLAN r1 a 3-3 5", "PAUSE r1 cabling"] {
+      expect send("lou", request) == first.answer("lou", request)
+    }
+
+    simulate(only: [], () => {
+      maybe_slow_the_disk()
+      steps = [
+        Step { who: "lee", request: sim.one_of(["PAUSE r1 power", "RESUME r1", "RESUME r1 lou"]) },
+        Step { who: "lou", request: sim.one_of(["PAUSE r1 fibre", "RESUME r1", "RESUME r1 lee"]) },
+        Step { who: "ann", request: "NEXT 0" },
+      ]
+      calls: List<List<Call<Step, Text>>> =
+        tasks.map(steps, step => [record(step, [0s, 0s, 1ms, 15ms])])
+      expect_some_order(first, calls, ["r1"])
     })
   })
 }

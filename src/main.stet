@@ -22,6 +22,7 @@ claim never uses State.park except [talk.respond]
 claim never uses State.unpark except [talk.respond]
 claim never uses State.pause except [talk.respond]
 claim never uses State.resume except [talk.respond]
+claim never uses Rack.resume except [State.resume]
 
 // A change ends the lapsed offers before a job is reported on, parked, corrected or handed out.
 claim before State.assign(_, _, _) inside Dispatcher.change { State.end_lapsed_offers called }

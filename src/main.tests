@@ -37,6 +37,7 @@ test "only a lead can plan, correct, remove, recall, pause or resume" {
       "RECALL r1 ups ann",
       "PAUSE r1 lunch",
       "RESUME r1",
+      "RESUME r1 lee",
     )
     expect send("ann", request) == "ERR leads_only"
   })
@@ -901,11 +902,44 @@ test "STOPS counts only waiting jobs, and for a parked one only those lighter an
   })
 }
 
-test "another lead can pause a rack again, in their own name, or resume it" {
+test "each lead's pause has a line, in ASCII order, and any lead can end one by name" {
   scenarios.run(main, settings: crew_settings() + ["--lead", "di"], () => {
-    connect(["lee", "di"])
+    connect(["lee", "lou", "di"])
     expect send("lee", "PLAN r1 a 1-1 5\nPAUSE r1 lunch") == "OK\nOK"
-    expect send("di", "PAUSE r1 power\nSTOPS") == "OK\nOK 1\npaused r1 di power 1"
-    expect send("lee", "RESUME r1\nSTOPS") == "OK\nOK 0"
+    expect send("lou", "PAUSE r1 cabling") == "OK"
+    expect send("di", "PAUSE r1 power\nSTOPS")
+      == "OK\nOK 3\npaused r1 di power 1\npaused r1 lee lunch 1\npaused r1 lou cabling 1"
+    expect send("lee", "RESUME r1 lou\nRESUME r1 lee\nSTOPS")
+      == "OK\nOK\nOK 1\npaused r1 di power 1"
+    expect send("lee", "RESUME r2 di") == "ERR no_such_rack"
+  })
+}
+
+test "a pause outlives its lead's place in the crew, and keeps an empty rack until it's ended" {
+  with_server(() => {
+    connect(["lou"])
+    expect send("lee", "PLAN r1 a 1-1 5\nPAUSE r1 lunch\nREMOVE r1 a") == "OK\nOK\nOK"
+    expect send("lou", "PAUSE r1 power") == "OK"
+
+    start(["TOKENS=lee:{token_of("lee")}", "--listen", "127.0.0.1:8090", "--lead", "lee"])
+    reconnect(["lee"])
+    expect send("lee", "RESUME r1\nSTOPS") == "OK\nOK 1\npaused r1 lou power 0"
+    expect send("lee", "RESUME r1 lou\nRACK r1") == "OK\nERR no_such_rack"
+  })
+}
+
+// The last release with one pause a rack wrote these files. After `PLAN r1 a 1-1 5 b 9-9 5` and
+// `PLAN r2 c 1-1 5`, ann accepted a, and lou sent `PAUSE r1 power`.
+const old_header: [u8] = embed "../test/old_data/state.0"
+const old_log: [u8] = embed "../test/old_data/state.1"
+
+test "a pause in old data belongs to the lead that it names" {
+  files = [("data/state.0", old_header), ("data/state.1", old_log)]
+  scenarios.run(main, settings: crew_settings(), files: files, () => {
+    connect(["lee", "lou", "ann", "bob"])
+    expect send("ann", "NEXT\nSTOPS") == "HELD r1 a 1-1 5\nOK 1\npaused r1 lou power 1"
+    expect send("bob", "NEXT") == "OFFER r2 c 1-1 5"
+    expect send("lee", "RESUME r1") == "ERR not_theirs"
+    expect send("lou", "RESUME r1\nNEXT") == "OK\nOFFER r1 b 9-9 5"
   })
 }

@@ -14,10 +14,10 @@ pub data Entry {
 
 pub type Stage = waiting | offered | accepted | mounted | parked
 
-// `pauses` has "who reason" for each rack that's paused.
-pub data Model { line: List<Entry> = [], pauses: Map<Text, Text> = Map() }
+// `pauses` has a reason for each rack and lead who has paused it.
+pub data Model { line: List<Entry> = [], pauses: Map<(Text, Text), Text> = Map() }
 
-fn is_lead(who: Str) -> Bool { who == "lee" }
+pub fn is_lead(who: Str) -> Bool { who is "lee" | "lou" }
 
 pub fn Entry.text(self) -> Text { "{@item} {@bottom}-{@top} {@weight}" }
 
@@ -59,7 +59,8 @@ pub fn Model.answer(edit self, who: Str, request: Str) -> Text {
     ["NEXT", _] => @next(who)
     ["RACK", rack] => @list(rack)
     ["PAUSE", rack, reason] => @pause(who, rack, reason)
-    ["RESUME", rack] => @resume(rack)
+    ["RESUME", rack] => @resume(who, rack)
+    ["RESUME", rack, lead] => @resume(lead, rack)
     ["STOPS"] => @stops()
     [verb, rack, item, ..] => {
       if not @has_rack(rack) { return "ERR no_such_rack" }
@@ -80,8 +81,10 @@ pub fn Model.answer(edit self, who: Str, request: Str) -> Text {
 
 fn number(word: Str?) -> Int { word?.to_int() else panic("that isn't a number") }
 
+fn Model.is_paused(self, rack: Str) -> Bool { @pauses.keys().any(key => key.0 == rack) }
+
 fn Model.has_rack(self, rack: Str) -> Bool {
-  @pauses.has(rack) or @line.any(entry => entry.rack == rack)
+  @is_paused(rack) or @line.any(entry => entry.rack == rack)
 }
 
 fn Model.plan(edit self, added: Entry) -> Text {
@@ -124,7 +127,7 @@ fn Model.correct(edit self, span: Str, weight: Str, at: Size) -> Text {
 
 fn Model.is_available(self, job: Entry) -> Bool {
   job.stage is :waiting
-    and not @pauses.has(job.rack)
+    and not @is_paused(job.rack)
     and @line.filter(entry => entry.is_heavier_and_below(job)).all(entry => entry.stage is :mounted)
     and @line.filter(entry => entry.is_held()).all(entry => not entry.collides_with(job))
 }
@@ -197,7 +200,7 @@ fn Model.unpark(edit self, who: Str, at: Size) -> Text {
 
 fn Model.pause(edit self, who: Str, rack: Str, reason: Str) -> Text {
   if not @has_rack(rack) { return "ERR no_such_rack" }
-  @pauses[rack] = "{who} {reason}"
+  @pauses[(rack, who)] = reason
   for edit entry in @line {
     if entry.rack == rack and entry.stage is :offered { entry.stage = :waiting }
   }
@@ -205,16 +208,22 @@ fn Model.pause(edit self, who: Str, rack: Str, reason: Str) -> Text {
   "OK"
 }
 
-fn Model.resume(edit self, rack: Str) -> Text {
+fn Model.resume(edit self, lead: Str, rack: Str) -> Text {
   if not @has_rack(rack) { return "ERR no_such_rack" }
-  if @pauses.swap_remove(rack) is none { "ERR not_paused" } else { "OK" }
+  if not @is_paused(rack) { return "ERR not_paused" }
+  if @pauses.swap_remove((rack, lead)) is none { "ERR not_theirs" } else { "OK" }
 }
 
 fn Model.stops(self) -> Text {
   var rows = List<Text>()
-  for rack in Set.of(@pauses.keys() + @line.map(entry => entry.rack)).keys().sorted() {
+  for rack in Set.of(@pauses.keys().map(key => copy key.0) + @line.map(entry => entry.rack))
+      .keys()
+      .sorted() {
     waiting = @line.filter(entry => entry.rack == rack and entry.stage is :waiting)
-    if @pauses.get(rack) is some(pause) { rows.push("\npaused {rack} {pause} {waiting.size}") }
+    for key in @pauses.keys().filter(key => key.0 == rack).sorted() {
+      rows.push("\npaused {rack} {key.1} {@pauses[key]} {waiting.size}")
+    }
+
     for job in @line.filter(entry => entry.rack == rack and entry.stage is :parked) {
       count = waiting.count(entry => job.is_heavier_and_below(entry))
       rows.push("\nparked {rack} {job.item} {job.technician} {job.reason} {count}")

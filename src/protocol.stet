@@ -19,13 +19,13 @@ pub type Request =
   | park(rack: Name, item: Name, reason: Name)
   | unpark(rack: Name, item: Name)
   | pause(rack: Name, reason: Name)
-  | resume(rack: Name)
+  | resume(rack: Name, lead: Name?)
   | stops
 
 pub fn Request.needs_lead(self) -> Bool {
   match self {
     :plan(_, _) | :correct(_, _) | :remove(_, _) | :recall(_, _, _) => true
-    :pause(_, _) | :resume(_) => true
+    :pause(_, _) | :resume(_, _) => true
     :list(_) | :next(_) | :report(_, _, _) | :park(_, _, _) | :unpark(_, _) | :stops => false
   }
 }
@@ -57,7 +57,8 @@ pub fn parse(line: [u8]) -> Request {
     ["PARK", rack, item, reason] => :park(parse_name(rack), parse_name(item), parse_name(reason))
     ["UNPARK", rack, item] => :unpark(parse_name(rack), parse_name(item))
     ["PAUSE", rack, reason] => :pause(parse_name(rack), parse_name(reason))
-    ["RESUME", rack] => :resume(parse_name(rack))
+    ["RESUME", rack] => :resume(parse_name(rack), none)
+    ["RESUME", rack, lead] => :resume(parse_name(rack), parse_name(lead))
     ["STOPS"] => :stops
     ["PLAN" | "REMOVE" | "RECALL" | "RACK" | "NEXT" | "ACCEPT" | "MOUNTED" | "RETURN", ..]
       | ["CORRECT" | "PARK" | "UNPARK" | "PAUSE" | "RESUME" | "STOPS", ..] =>

@@ -49,7 +49,8 @@ test "a wait is a whole number of seconds" {
 expect parse("PARK r1 ups no-rails") == :park("r1", "ups", "no-rails")
 expect parse("UNPARK r1 ups") == :unpark("r1", "ups")
 expect parse("PAUSE r1 lunch") == :pause("r1", "lunch")
-expect parse("RESUME r1") == :resume("r1")
+expect parse("RESUME r1") == :resume("r1", none)
+expect parse("RESUME r1 lee") == :resume("r1", "lee")
 
 test "a reason is one word, written like a name" {
   reason = each("", "no rails", "é", "x".repeat(65))
@@ -57,5 +58,5 @@ test "a reason is one word, written like a name" {
 }
 
 expect parse(
-  each("UNPARK r1 ups found", "RESUME", "RESUME r1 now", "STOPS r1")
+  each("UNPARK r1 ups found", "RESUME", "RESUME r1 lee now", "RESUME r1 é", "STOPS r1")
 ) fails :bad_arguments

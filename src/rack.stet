@@ -8,8 +8,8 @@ import ./refusal { Refusal }
 // A rack is saved whole at each change, so its size is limited.
 pub const max_jobs = 200
 
-// The jobs are in the order of their places in line.
-pub type Rack { pub readonly jobs: List<Job> = [], pub readonly paused: Stop? = none }
+// The jobs are in the order of their places in line. The rack is paused while it has any pause.
+pub type Rack { pub readonly jobs: List<Job> = [], pub readonly pauses: List<Stop> = [] }
   where jobs.size <= max_jobs
   // Every heavier item below a job in progress is mounted.
   claim every upper in @jobs {
@@ -26,7 +26,7 @@ pub type Rack { pub readonly jobs: List<Job> = [], pub readonly paused: Stop? = 
   }
 
   // A paused rack has no offer that anyone could accept.
-  claim @paused is none or every job in @jobs { job.status is not :offered(_, _) }
+  claim @pauses.is_empty() or every job in @jobs { job.status is not :offered(_, _) }
 
   // Only a correction changes an item. Any other method leaves those that it had, or adds a new
   // name.
@@ -39,12 +39,34 @@ pub type Rack { pub readonly jobs: List<Job> = [], pub readonly paused: Stop? = 
 
   // Only a resume ends a lead's pause.
   claim every method except [resume] {
-    every lead: Name {
-      if (old self).reason_of(lead) is not none { @reason_of(lead) is not none }
+    every pause in old @pauses { is_paused_by(@pauses, pause.who) }
+  }
+
+pub Rack is store.Row {
+  version = 2
+
+  fn upgrade(take old: RackV1) -> Rack {
+    Rack { jobs: old.jobs, pauses: if old.paused is some(pause) { [pause] } else { [] } }
+  }
+}
+
+// A rack as it was saved when it had room for only one pause.
+type RackV1 { jobs: List<Job> = [], paused: Stop? = none } where jobs.size <= max_jobs
+  claim every upper in @jobs {
+    every lower in @jobs {
+      if is_held(upper) { not is_missing_under(lower, upper) }
     }
   }
 
-pub Rack is store.Row
+  claim every i, one in @jobs {
+    every j, other in @jobs {
+      if i != j and is_held(one) and is_held(other) { are_apart(one, other) }
+    }
+  }
+
+  claim @paused is none or every job in @jobs { job.status is not :offered(_, _) }
+
+pub RackV1 is store.Row
 
 // A pause or a parked job, and the number of waiting jobs that it holds up.
 pub type Holdup =
@@ -95,13 +117,13 @@ pub fn Rack.correct(edit self, at: Size, item: Item) {
 pub fn Rack.first_available(self) -> Size? {
   // It's safe, and no job that's ahead of it in line would have been.
   claim if result is some(at) { at < @jobs.size and is_safe_to_offer(@jobs, @jobs[at]) }
-  claim if @paused is none {
+  claim if @pauses.is_empty() {
     every i in 0..(result else @jobs.size) { not is_safe_to_offer(@jobs, @jobs[i]) }
   } else {
     result is none
   }
 
-  if @paused is not none { return none }
+  if not @pauses.is_empty() { return none }
   @jobs.find_where(job => job.status is :waiting and not @jobs.any(other => other.blocks(job)))
 }
 
@@ -216,9 +238,10 @@ pub fn Rack.remove(edit self, at: Size) {
   _ = @jobs.remove(at)
 }
 
-// Stops offers, and ends those that are open. Accepted jobs stay with their holders.
+// Stops offers, and ends those that are open. Accepted jobs stay with their holders. It replaces
+// any earlier pause by the same lead.
 pub fn Rack.pause(edit self, stop: Stop) {
-  claim @paused == stop and only_offers_ended(old @jobs, @jobs)
+  claim only_pause_set(old @pauses, @pauses, stop) and only_offers_ended(old @jobs, @jobs)
 
   @jobs = @jobs.map(job => if job.status is :offered(_, _) {
     Job { ..job, status: :waiting }
@@ -226,26 +249,30 @@ pub fn Rack.pause(edit self, stop: Stop) {
     job
   })
 
-  @paused = stop
+  @pauses.retain(pause => pause.who != stop.who)
+  @pauses.push(stop)
 }
 
-pub fn Rack.resume(edit self) {
-  claim succeeds == (old @paused is not none)
-  claim @paused is none and @jobs == old @jobs
+// Ends this lead's pause.
+pub fn Rack.resume(edit self, lead: Name) {
+  claim succeeds == is_paused_by(old @pauses, lead)
+  claim only_pause_ended(old @pauses, @pauses, lead) and @jobs == old @jobs
 
-  if @paused is none { fail Refusal.not_paused }
-  @paused = none
+  if @pauses.is_empty() { fail Refusal.not_paused }
+  if not @pauses.any(pause => pause.who == lead) { fail Refusal.not_theirs }
+  @pauses.retain(pause => pause.who != lead)
 }
 
 pub fn Rack.has_holdup(self) -> Bool {
-  @paused is not none or @jobs.any(job => job.status is :parked(_))
+  not @pauses.is_empty() or @jobs.any(job => job.status is :parked(_))
 }
 
-// Returns the pause, and then the parked jobs in line order. `name` is this rack's.
+// Returns the pauses by their leads' names, and then the parked jobs in line order. `name` is this
+// rack's.
 pub fn Rack.holdups(self, name: Name) -> List<Holdup> {
   var holdups = List<Holdup>()
-  if @paused is some(stop) {
-    holdups.push(:paused(name, stop, @jobs.count(job => job.status is :waiting)))
+  for pause in @pauses.sorted_by(pause => pause.who[..]) {
+    holdups.push(:paused(name, pause, @jobs.count(job => job.status is :waiting)))
   }
 
   for job in @jobs {
@@ -259,11 +286,6 @@ pub fn Rack.holdups(self, name: Name) -> List<Holdup> {
 
 // ## The claims' terms
 // These repeat the spec's words, and call none of the code that they check.
-
-// Returns why this lead has paused the rack, if they have.
-pub spec fn Rack.reason_of(self, lead: Name) -> Name? {
-  if @paused is some(stop) and stop.who == lead { stop.reason } else { none }
-}
 
 pub spec fn is_held(job: Job) -> Bool { job.status is not :waiting | :mounted(_) | :parked(_) }
 
@@ -382,10 +404,27 @@ pub spec fn only_offers_ended(before: [Job], after: [Job]) -> Bool {
   }
 }
 
+pub spec fn is_paused_by(pauses: [Stop], lead: Name) -> Bool {
+  any pause in pauses { pause.who == lead }
+}
+
+// This is now its lead's only pause, and every other lead's is as it was.
+pub spec fn only_pause_set(before: [Stop], after: [Stop], stop: Stop) -> Bool {
+  every pause: Stop {
+    after.has(pause) == (pause == stop or (before.has(pause) and pause.who != stop.who))
+  }
+}
+
+pub spec fn only_pause_ended(before: [Stop], after: [Stop], lead: Name) -> Bool {
+  every pause: Stop {
+    after.has(pause) == (before.has(pause) and pause.who != lead)
+  }
+}
+
 // A crew is only stuck for a pause or a parked job. While nobody holds a job in a rack that isn't
 // paused, and one is waiting that has no heavier item parked below it, one is available.
 pub proof fn some_job_is_available(rack: Rack, waiting: Job) {
-  require rack.paused is none
+  require rack.pauses.is_empty()
   require rack.jobs.has(waiting) and waiting.status is :waiting
   require every job in rack.jobs { not is_held(job) }
   require every job in rack.jobs {

@@ -15,7 +15,7 @@ pub type Refusal =
   | not_accepted     // A job has to be accepted before it's reported mounted.
   | in_progress      // A job that's held can't be removed, lose a unit or be parked by another.
   | not_in_progress  // Nobody holds the job, so it can't be recalled.
-  | not_theirs       // The job is held by someone other than the technician that RECALL names.
+  | not_theirs       // The job that RECALL is for, or each pause of the rack, is someone else's.
   | already_mounted  // A job that's mounted can't be parked.
   | not_parked       // The job isn't parked, so it can't be unparked.
   | not_paused       // The rack isn't paused, so it can't be resumed.

@@ -8,7 +8,8 @@ import ./job { Job, OfferWindow, Report, Stop }
 import ./rack {
   covers, Holdup, is_as_reported, is_held, is_held_by, is_lapsed, is_parked_as, is_safe_to_offer,
   may_add, may_correct, may_park, may_report, may_unpark, only_item_changed,
-  only_lapsed_offers_ended, only_offers_ended, only_status_changed, Rack,
+  only_lapsed_offers_ended, only_offers_ended, only_pause_ended, only_pause_set, is_paused_by,
+  only_status_changed, Rack,
 }
 import ./refusal { Refusal }
 
@@ -88,7 +89,7 @@ pub const database = saved_state.Database<State>.new()
 pub fn State.rack(self, name: Name) -> Rack {
   claim succeeds == @has_rack(name)
   claim if succeeds {
-    result.jobs == @jobs_in(name) and result.paused == @pause_of(name)
+    result.jobs == @jobs_in(name) and result.pauses == @pauses_in(name)
   }
 
   @racks.get(name) else fail Refusal.no_such_rack
@@ -161,7 +162,7 @@ pub fn State.plan(edit self, rack_name: Name, items: [Item]) {
   var rack = @racks.get(rack_name) else Rack.new()
   for done, item in items {
     invariant @next_place == old @next_place + done
-    invariant rack.paused == (old self).pause_of(rack_name)
+    invariant rack.pauses == (old self).pauses_in(rack_name)
     invariant is_extended((old self).jobs_in(rack_name), rack.jobs, items[..done], old @next_place)
     invariant may_add_all((old self).jobs_in(rack_name), items[..done])
 
@@ -301,7 +302,7 @@ pub fn State.remove(edit self, rack_name: Name, item: Name) {
 pub fn State.pause(edit self, rack_name: Name, stop: Stop) {
   claim succeeds == (old self).has_rack(rack_name)
   claim if succeeds {
-    @pause_of(rack_name) == stop
+    only_pause_set((old self).pauses_in(rack_name), @pauses_in(rack_name), stop)
       and only_offers_ended((old self).jobs_in(rack_name), @jobs_in(rack_name))
   }
 
@@ -312,15 +313,17 @@ pub fn State.pause(edit self, rack_name: Name, stop: Stop) {
   @edit_rack(rack_name, rack => rack.pause(stop))
 }
 
-pub fn State.resume(edit self, rack_name: Name) {
-  claim succeeds == ((old self).pause_of(rack_name) is not none)
-  claim @pause_of(rack_name) is none and @jobs_in(rack_name) == (old self).jobs_in(rack_name)
+// Ends this lead's pause.
+pub fn State.resume(edit self, rack_name: Name, lead: Name) {
+  claim succeeds == is_paused_by((old self).pauses_in(rack_name), lead)
+  claim only_pause_ended((old self).pauses_in(rack_name), @pauses_in(rack_name), lead)
+  claim @jobs_in(rack_name) == (old self).jobs_in(rack_name)
   claim if succeeds { @is_kept_just_if_in_use(rack_name) }
   claim @differs_only_in(old self, rack_name) and @next_place == old @next_place
   claim if fails { identical(self, old self) }
   claim if (old self).is_valid() { @is_valid() }
 
-  @edit_rack(rack_name, rack => rack.resume())
+  @edit_rack(rack_name, rack => rack.resume(lead))
 }
 
 // Gives `apply` the rack and the item's position in it.
@@ -337,7 +340,7 @@ fn State.edit_job(
 fn State.edit_rack(edit self, rack_name: Name, apply: fn(edit Rack) fails Refusal) {
   var rack = @rack(rack_name)
   apply(edit rack)
-  if rack.jobs.is_empty() and rack.paused is none {
+  if rack.jobs.is_empty() and rack.pauses.is_empty() {
     @racks.remove(rack_name)
   } else {
     @racks.put(rack_name, rack)
@@ -406,18 +409,18 @@ spec fn State.jobs_in(self, rack_name: Name) -> [Job] {
   if @racks.row(rack_name) is some(rack) { rack.jobs } else { [] }
 }
 
-spec fn State.pause_of(self, rack_name: Name) -> Stop? {
-  if @racks.row(rack_name) is some(rack) { rack.paused } else { none }
+spec fn State.pauses_in(self, rack_name: Name) -> [Stop] {
+  if @racks.row(rack_name) is some(rack) { rack.pauses } else { [] }
 }
 
 spec fn State.has_rack(self, rack_name: Name) -> Bool { @racks.row(rack_name) is not none }
 
 spec fn State.is_kept_just_if_in_use(self, rack_name: Name) -> Bool {
-  @has_rack(rack_name) == (@jobs_in(rack_name).size > 0 or @pause_of(rack_name) is not none)
+  @has_rack(rack_name) == (@jobs_in(rack_name).size > 0 or @pauses_in(rack_name).size > 0)
 }
 
 spec fn State.may_offer(self, rack_name: Name, job: Job) -> Bool {
-  @pause_of(rack_name) is none and is_safe_to_offer(@jobs_in(rack_name), job)
+  @pauses_in(rack_name).is_empty() and is_safe_to_offer(@jobs_in(rack_name), job)
 }
 
 spec fn State.is_valid(self) -> Bool {
@@ -521,7 +524,7 @@ spec fn State.starts_no_stopped_job(self, before: State) -> Bool {
       if is_held(job) {
         any was in before.jobs_in(rack) {
           was.item.name == job.item.name
-            and if before.pause_of(rack) is none and @pause_of(rack) is none {
+            and if before.pauses_in(rack).is_empty() and @pauses_in(rack).is_empty() {
               was.status is not :parked(_)
             } else {
               was.status is :accepted(_) and was.status == job.status
@@ -569,13 +572,13 @@ spec fn position(jobs: [Job], item: Name) -> Int? { jobs.find_where(job => job.i
 spec fn State.differs_only_in(self, before: State, rack_name: Name) -> Bool {
   every other: Name {
     if other != rack_name {
-      @jobs_in(other) == before.jobs_in(other) and @pause_of(other) == before.pause_of(other)
+      @jobs_in(other) == before.jobs_in(other) and @pauses_in(other) == before.pauses_in(other)
     }
   }
 }
 
 spec fn State.keeps_pauses(self, before: State) -> Bool {
-  every rack: Name { @pause_of(rack) == before.pause_of(rack) }
+  every rack: Name { @pauses_in(rack) == before.pauses_in(rack) }
 }
 
 // Nothing in any rack has changed but the status of this one job.

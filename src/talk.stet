@@ -5,10 +5,8 @@ import server/listener
 import server/saved_state
 import ./crew { Crew, Member }
 import ./dispatch { Dispatcher }
-import ./gear { Name }
 import ./job { Stop }
 import ./protocol { Request }
-import ./rack { Rack }
 import ./refusal { Refusal }
 import ./state { State }
 
@@ -75,13 +73,11 @@ fn respond(
     member.is_lead and stop.who == member.name and request == :pause(rack, stop.reason)
   }
 
-  claim before State.resume(_, rack) { member.is_lead and request == :resume(rack) }
-
-  // A lead who names nobody ends no pause but their own.
-  claim before Rack.resume(rack) {
-    every lead: Name {
-      if rack.reason_of(lead) is not none { lead == member.name }
-    }
+  // A RESUME ends the pause of the lead that it names, or else the sender's own.
+  claim before State.resume(_, rack, lead) {
+    member.is_lead
+      and (request == :resume(rack, lead)
+        or (request == :resume(rack, none) and lead == member.name))
   }
 
   // A technician only ever acts in the name that they signed in with.
@@ -113,7 +109,7 @@ fn respond(
   claim if succeeds and request is :park(_, _, _) { State.park returned _ }
   claim if succeeds and request is :unpark(_, _) { State.unpark returned _ }
   claim if succeeds and request is :pause(_, _) { State.pause returned _ }
-  claim if succeeds and request is :resume(_) { State.resume returned _ }
+  claim if succeeds and request is :resume(_, _) { State.resume returned _ }
 
   if request.needs_lead() and not member.is_lead { fail Refusal.leads_only }
 
@@ -135,7 +131,8 @@ fn respond(
     :unpark(rack, item) => dispatcher.change((state, _) => state.unpark(rack, item, member))
     :pause(rack, reason) =>
       dispatcher.change((state, _) => state.pause(rack, Stop { who: member.name, reason }))
-    :resume(rack) => dispatcher.change((state, _) => state.resume(rack))
+    :resume(rack, lead) =>
+      dispatcher.change((state, _) => state.resume(rack, lead else member.name))
     :stops => return protocol.format_holdups(dispatcher.change((state, _) => state.holdups()))
   }
 
