@@ -475,6 +475,26 @@ test "an offer from before a restart still lapses, and an accepted job never doe
   })
 }
 
+test "on a full disk, a lead can see who's at work, and a lapsed job is waiting" {
+  with_server(() => {
+    expect send("lee", "PLAN r a 1-2 5 b 9-9 5") == "OK"
+    expect send("ann", "NEXT\nACCEPT r a") == "OFFER r a 1-2 5\nOK"
+    expect send("bob", "NEXT") == "OFFER r b 9-9 5"
+    expect send("cy", "NEXT") == ""
+
+    set_disk_fault(:full)
+    wait(31s)
+    expect send("lee", "RACK r\nSTOPS") == "OK 2\na 1-2 5 accepted ann\nb 9-9 5 waiting\nOK 0"
+    expect send("ann", "NEXT") == "HELD r a 1-2 5"
+    expect send("lee", "PAUSE r power") == "ERR not_saved"
+    expect send("bob", "NEXT") == "ERR not_saved"
+
+    // A handheld that was already waiting has kept its place.
+    set_disk_fault(:ok)
+    expect receive("cy", 1s) == "OFFER r b 9-9 5"
+  })
+}
+
 // ## Recalling and removing
 
 test "a lead can recall an abandoned job, which goes to the next handheld in line" {

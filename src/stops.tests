@@ -1,5 +1,5 @@
 // One long example of parking, pausing and correcting. Each part starts where the last one ended.
-import server/scenarios { kill, start }
+import server/scenarios { kill, set_disk_fault, start, wait }
 import ./handheld { connect, crew_settings, receive, reconnect, send }
 import ./main
 
@@ -194,5 +194,17 @@ test "a crew works around missing gear, power work and a wrong plan" {
     expect send("lou", "RESUME r2 lee") == "OK"
     expect receive("bob") == "OFFER r2 kvm 14-14 26000"
     expect send("lou", "RESUME r2 lee") == "ERR not_paused"
+
+    // The disk fills, and bob's offer lapses.
+    expect send("lee", "PLAN r3 nas 1-2 9000") == "OK"
+    expect send("ann", "NEXT 0") == "OFFER r3 nas 1-2 9000"
+    expect send("ann", "ACCEPT r3 nas") == "OK"
+    set_disk_fault(:full)
+    wait(31s)
+    expect send("lee", "RACK r2") == listing
+    expect send("lee", "STOPS") == "OK 1\nparked r2 srv lee not-delivered 0"
+    expect send("ann", "NEXT 0") == "HELD r3 nas 1-2 9000"
+    expect send("bob", "ACCEPT r2 kvm") == "ERR not_yours"
+    set_disk_fault(:ok)
   })
 }
