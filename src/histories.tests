@@ -390,6 +390,66 @@ test "as an offer runs out, either its holder accepts it or the next in line get
 
 // ## Faults
 
+// Half of these are RACK, STOPS or NEXT.
+fn any_step(model: Model) -> Step {
+  who: Text = if Sim.below(3) == 0 { any_lead() } else { sim.one_of(technicians) }
+  held = model.held_by(who).map(job => "{job.rack} {job.item}")
+  request: Text = if Sim.below(2) == 0 {
+    sim.one_of(["RACK r0", "RACK r1", "STOPS", "NEXT 0", "NEXT 0"])
+  } else if is_lead(who) {
+    any_lead_request()
+  } else {
+    any_technician_request(held)
+  }
+
+  Step { who, request }
+}
+
+fn Step.only_looks(self, model: Model) -> Bool {
+  @request.starts_with("RACK")
+    or @request == "STOPS"
+    or (@request == "NEXT 0" and model.held_by(@who) is not none)
+}
+
+test "while nothing can be saved, a request that only looks gets the model's reply" (
+  _seed: sim.Seed,
+) {
+  scenarios.run(main.main, settings: crew_settings(), () => {
+    connect(["lee", "lou", "ann", "bob", "cy", "di"])
+    simulate(only: [], () => {
+      var model = Model {}
+      for i in 0..40 {
+        step = if i < 10 { Step { who: "lee", request: any_plan() } } else { any_step(model) }
+        reply = send(step.who, step.request)
+        expect reply == model.answer(step.who, step.request)
+        Offers.note(step.who, reply)
+      }
+
+      is_full = Sim.below(2) == 0  // Otherwise writes work, and it's the syncs that fail.
+      set_disk_fault(if is_full { :full } else { :error }, optional: true)
+      for _ in 0..30 {
+        if Sim.below(10) == 0 {
+          move_clock(30s)
+          model.let_offers_lapse()
+        }
+
+        step = any_step(model)
+        var after = copy model
+        expected = after.answer(step.who, step.request)
+        reply = send(step.who, step.request)
+        is_unsaved = reply == "ERR not_saved" or (reply == "ERR maybe_saved" and not is_full)
+        if step.only_looks(model) or (is_full and expected.starts_with("ERR")) {
+          expect reply == expected
+        } else {
+          expect is_unsaved or (after == model and reply == expected)
+        }
+      }
+
+      set_disk_fault(:ok)
+    })
+  })
+}
+
 // Every kind of change, once.
 const shift: List<Step> = [
   Step { who: "lee", request: "PLAN r1 a 1-1 5" },
