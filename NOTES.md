@@ -50,8 +50,8 @@ A job is *in progress* from the moment it's offered until it's mounted, parked o
   within about 250 ms.
 - Offers go by the machine's clock, and one lapses at once if that's set back by over a minute, to
   before it was made. A smaller step back keeps it open for that much longer.
-- While the disk is full and an offer has lapsed, even `RACK` and `STOPS` get `ERR not_saved`. So
-  does `NEXT` for a job that's already held.
+- While the disk is full and an offer has lapsed, `NEXT` gets `ERR not_saved` unless its sender holds
+  a job. A handheld that was already waiting keeps its place.
 - While memory is nearly full, `PAUSE` may get `ERR not_saved`, as `PLAN` does. A `STOPS` whose reply
   doesn't fit in the memory that's left resets its own connection.
 - `ACCEPT` and `MOUNTED` reply `OK` when they're repeated, even in a paused rack. A repeated `RETURN`

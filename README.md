@@ -81,7 +81,8 @@ at the right units anyway, correct its record once it's mounted.
 A refused request gets `ERR reason` and changes nothing. src/refusal.stet lists the reasons. Accepting
 an offer too late gets `ERR not_yours`. If the disk fails or memory is full, the reply is
 `ERR not_saved` or `ERR maybe_saved`. After those, or a lost connection, you can send the same
-request again. The server closes the connection after a failed sign-in, an unknown command,
+request again. While nothing can be saved, `RACK`, `STOPS` and a holder's `NEXT` still answer as
+usual. The server closes the connection after a failed sign-in, an unknown command,
 `ERR line_too_long` (over 20,000 bytes) or `ERR server_full`.
 
 ## What's proved
@@ -144,8 +145,8 @@ Of each request, once it has been parsed (src/talk.stet and src/main.stet):
 - The job that a technician already holds is looked up by their own name.
 - The check for lapsed offers comes before any report, park, correction or offer, in the same
   change.
-- A request only succeeds if the store has said that its change was saved. That a failure is then
-  sent as `ERR`, and never as `OK`, is only tested.
+- A request that makes a change only succeeds if the store has said that it was saved. That a failure
+  is then sent as `ERR`, and never as `OK`, is only tested.
 
 The proofs take the store's word for its tables, indexes and saving, and assume that the data was
 written by this server. They're about calls that return, and don't rule out a panic. At run time,

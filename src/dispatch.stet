@@ -58,6 +58,21 @@ pub fn Dispatcher.change<T: Copy + Owned, E: Copy + Owned>(
   result
 }
 
+// Returns what `view` finds, and saves nothing, so the state may still have offers that have
+// lapsed. It runs after the changes that are being saved, so that an offer which was accepted just
+// in time isn't taken to have lapsed. If those can't be saved, it goes by what's on disk.
+pub fn Dispatcher.read<T: Copy + Owned, E: Copy + Owned>(
+  self,
+  view: pure fn(State, OfferWindow) -> T fails E uses nothing,
+) -> T {
+  database.change(
+    rules.no_caller(),
+    (state, tx) => view(state, @window_at(tx.now)),
+  ) catch error.Error(_) {
+    view(database.state(), @window_at(Clock.now()))
+  }
+}
+
 // Ends lapsed offers while no request does, so that a waiting handheld gets their jobs.
 pub fn Dispatcher.sweep_offers(self) {
   while tasks.sleep(sweep_interval) is :woke {
@@ -77,7 +92,9 @@ pub fn Dispatcher.next_job(
   technician: Name,
   timeout: Duration,
 ) -> Assignment? {
-  if @change((state, _) => state.held_by(technician)) is some(held) { return held }
+  if @read((state, window) => state.still_held_by(technician, window)) is some(held) { return held }
+
+  @change((_, _) => {})  // A lapsed job only gives anyone a turn once its offer has been ended.
 
   turn = try waiters.wait_in_queue(
     edit connection,

@@ -268,16 +268,16 @@ pub fn Rack.has_holdup(self) -> Bool {
 }
 
 // Returns the pauses by their leads' names, and then the parked jobs in line order. `name` is this
-// rack's.
-pub fn Rack.holdups(self, name: Name) -> List<Holdup> {
+// rack's. A job whose offer has lapsed counts as waiting.
+pub fn Rack.holdups(self, name: Name, window: OfferWindow) -> List<Holdup> {
   var holdups = List<Holdup>()
   for pause in @pauses.sorted_by(pause => pause.who[..]) {
-    holdups.push(:paused(name, pause, @jobs.count(job => job.status is :waiting)))
+    holdups.push(:paused(name, pause, @jobs.count(job => job.is_waiting(window))))
   }
 
   for job in @jobs {
     :parked(stop) = job.status else continue
-    count = @jobs.count(other => other.status is :waiting and job.item.must_precede(other.item))
+    count = @jobs.count(other => other.is_waiting(window) and job.item.must_precede(other.item))
     holdups.push(:parked(name, job.item.name, stop, count))
   }
 

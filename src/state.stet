@@ -86,13 +86,23 @@ pub State is saved_state.Stored {
 
 pub const database = saved_state.Database<State>.new()
 
-pub fn State.rack(self, name: Name) -> Rack {
+fn State.rack(self, name: Name) -> Rack {
   claim succeeds == @has_rack(name)
   claim if succeeds {
     result.jobs == @jobs_in(name) and result.pauses == @pauses_in(name)
   }
 
   @racks.get(name) else fail Refusal.no_such_rack
+}
+
+// Returns the rack's jobs, with those whose offers have lapsed as waiting.
+pub fn State.jobs(self, name: Name, window: OfferWindow) -> List<Job> {
+  claim succeeds == @has_rack(name)
+  claim if succeeds { only_lapsed_offers_ended(@jobs_in(name), result, window) }
+
+  var rack = @rack(name)
+  rack.end_lapsed_offers(window)
+  rack.jobs
 }
 
 pub fn State.has_available_job(self) -> Bool {
@@ -140,10 +150,20 @@ pub fn State.held_by(self, technician: Name) -> Assignment? {
   Assignment { rack: name, job }
 }
 
+// Like `held_by`, but an offer that has lapsed doesn't count, even if it hasn't been ended yet.
+pub fn State.still_held_by(self, technician: Name, window: OfferWindow) -> Assignment? {
+  claim if result is some(held) {
+    is_held_by(held.job, technician) and not is_lapsed(held.job, window)
+  }
+
+  held = try @held_by(technician)
+  if held.job.has_lapsed(window) { none } else { held }
+}
+
 // Returns every pause and parked job, in the order of the racks' names.
-pub fn State.holdups(self) -> List<Holdup> {
+pub fn State.holdups(self, window: OfferWindow) -> List<Holdup> {
   @racks.all_with_key(it => it.has_holdup, true).keys().flat_map(name => {
-    @racks.read(name, rack => rack.holdups(name)) else panic("the index lists this rack")
+    @racks.read(name, rack => rack.holdups(name, window)) else panic("the index lists this rack")
   })
 }
 

@@ -97,9 +97,12 @@ fn respond(
   claim before State.held_by(_, technician) { technician == member.name }
 
   // A request is only confirmed if its change was made, and the store has said that it's saved.
-  claim if succeeds {
+  // Only a read, which can't edit the state, gets by without that.
+  claim if succeeds and request is not :list(_) | :stops | :next(_) {
     saved_state.Database.change returned _ and saved_state.Database.change never failed
   }
+
+  claim if succeeds { Dispatcher.change never failed }
 
   claim if succeeds and request is :plan(_, _) { State.plan returned _ }
   claim if succeeds and request is :correct(_, _) { State.correct returned _ }
@@ -118,10 +121,8 @@ fn respond(
     :correct(rack, item) => dispatcher.change((state, _) => state.correct(rack, item))
     :remove(rack, item) => dispatcher.change((state, _) => state.remove(rack, item))
     :recall(rack, item, holder) => dispatcher.change((state, _) => state.recall(rack, item, holder))
-    :list(rack) => {
-      // This edits nothing itself, but as a change it never sees an offer that has lapsed.
-      return protocol.format_listing(dispatcher.change((state, _) => state.rack(rack)).jobs)
-    }
+    :list(rack) =>
+      return protocol.format_listing(dispatcher.read((state, window) => state.jobs(rack, window)))
     :next(timeout) =>
       return protocol.format_assignment(dispatcher.next_job(edit connection, member.name, timeout))
     :report(rack, item, report) =>
@@ -133,7 +134,8 @@ fn respond(
       dispatcher.change((state, _) => state.pause(rack, Stop { who: member.name, reason }))
     :resume(rack, lead) =>
       dispatcher.change((state, _) => state.resume(rack, lead else member.name))
-    :stops => return protocol.format_holdups(dispatcher.change((state, _) => state.holdups()))
+    :stops =>
+      return protocol.format_holdups(dispatcher.read((state, window) => state.holdups(window)))
   }
 
   "OK"
