@@ -5,60 +5,14 @@
 //
 // The test runner starts this in an empty folder, and sets PROGRAM and PORT.
 import exec
-import net
 import settings
 import tasks
 import server/listener
+import ./helpers/client { as_member, ask, expect_reply, read_reply, start_server }
 
 const technician_count = 300
 const rack_count = 10
 const items_per_rack = 200
-
-fn token_of(name: Str) -> Text { "a-long-secret-for-{name}" }
-
-fn start_server(port: net.Port) -> exec.Child {
-  program = Env.get("PROGRAM") else panic("PROGRAM isn't set")
-  names = List.filled_by(technician_count, i => "t{i}") + ["lee"]
-  tokens = names.map(name => "{name}:{token_of(name)}").join(",")
-  command = exec.any_program(program, ["--listen", "127.0.0.1:{port}", "--lead", "lee"])
-  options = exec.Start {
-    output: :pipe,
-    error: :inherit,
-    env: [exec.Variable { name: "TOKENS", value: tokens }],
-  }
-
-  :started(server) = exec.start(command, options) else panic("the server didn't start")
-  if Exec.stream(server, :output)?.next() is none { panic("the server didn't start") }
-  server
-}
-
-fn read_reply(edit connection: listener.Connection) -> Text {
-  connection.read_line(1_000).utf8_lossy()
-}
-
-fn ask(edit connection: listener.Connection, request: Str) -> Text {
-  connection.send("{request}\n")
-  read_reply(edit connection)
-}
-
-fn expect_reply(edit connection: listener.Connection, request: Str, expected: Str) {
-  reply = ask(edit connection, request)
-  if reply != expected {
-    Log.line("expected {expected}, and got {reply}")
-    panic("a wrong reply")
-  }
-}
-
-fn as_member<T: Owned, E>(
-  port: net.Port,
-  name: Str,
-  work: fn(edit listener.Connection) -> T fails E,
-) -> T {
-  socket = net.connect("127.0.0.1", port)
-  var connection = listener.wrap_outgoing(socket.id(), 60s)
-  expect_reply(edit connection, "HELLO {token_of(name)}", "OK {name}")
-  work(edit connection)
-}
 
 // Each rack is listed from the top down. In the even ones every item is heavier than the one above,
 // so only one is ever available, and it's the last in line. In the odd ones they weigh the same.
@@ -141,15 +95,14 @@ fn expect_all_mounted(edit lead: listener.Connection) {
 
 fn main() {
   port = settings.port("PORT") else panic("PORT isn't set")
-  server = start_server(port)
+  technicians = List.filled_by(technician_count, i => "t{i}")
+  server = start_server(port, technicians)
   as_member(port, "lee", lead => plan_racks(edit lead))
   as_member(port, "lee", lead => stop_and_restart_work(edit lead))
 
   with Progress = Tally {} {
-    shifts = tasks.map_index(
-      technician_count,
-      i => as_member(port, "t{i}", handheld => work_shift(edit handheld)),
-    )
+    shifts =
+      tasks.map(technicians, name => as_member(port, name, handheld => work_shift(edit handheld)))
     jobs = shifts.flat_map(shift => shift)
     if Set.of(jobs).size != jobs.size { panic("a job was mounted twice") }
   }
@@ -157,7 +110,7 @@ fn main() {
   as_member(port, "lee", lead => correct_racks(edit lead))
 
   _ = exec.stop(server, :kill, 10s)
-  restarted = start_server(port)
+  restarted = start_server(port, technicians)
   as_member(port, "lee", lead => expect_all_mounted(edit lead))
   if exec.stop(restarted, :term, 10s) is not :exited(0) { panic("the server didn't stop cleanly") }
 }
