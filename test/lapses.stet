@@ -1,10 +1,11 @@
 // Has the built server start on offers in hundreds of full racks, all of which lapsed while it was
 // down. With its memory limit, it can't rewrite that many racks at once.
 import exec
+import io
 import net
 import settings
 import tasks
-import ./helpers/client { as_member, expect_reply, start_server }
+import ./helpers/client { as_member, ask, expect_reply, start_server }
 
 const accept_within = 10s
 
@@ -44,12 +45,70 @@ fn Site.leave_lapsed_offers(self) {
   _ = tasks.sleep(accept_within)
 }
 
+// Runs `work` as soon as the server has started, on a new copy of the data.
+fn Site.after_restart<E>(self, work: fn() fails E) {
+  folder: Path = "./{@memory}-copy"
+  io.make_private_folders(folder)
+  for name in io.list_names("./{@memory}") { io.copy_file("./{@memory}/{name}", "{folder}/{name}") }
+
+  server = @start("{folder}", accept_within)
+  work()
+  stop(server)
+  io.remove_tree(folder)
+}
+
+// Each kind of request has its turn at being the first. The last rack's offer is the newest.
+fn Site.try_each_request(self) {
+  last = "r{@offer_count}"
+  for (name, request, expected) in [
+    ("bob", "NEXT 0", offer_in(1)),
+    ("t7", "NEXT", offer_in(1)),
+    ("ann", "NEXT", "HELD r0 server-000 1-1 100000"),
+    ("ann", "ACCEPT r0 server-000", "OK"),
+    ("ann", "MOUNTED r0 server-000", "OK"),
+    ("ann", "RETURN r0 server-000", "OK"),
+    ("t{@offer_count - 1}", "ACCEPT {last} server-000", "ERR not_yours"),
+    ("lee", "RACK {last}", "OK 200"),
+    ("lee", "STOPS", "OK 0"),
+    ("lee", "PLAN new a 1-1 5", "OK"),
+    ("lee", "CORRECT {last} server-000 999-999 5", "OK"),
+    ("lee", "REMOVE {last} server-000", "OK"),
+    ("lee", "RECALL r0 server-000 ann", "OK"),
+    ("lee", "PARK {last} server-000 lost", "OK"),
+    ("lee", "UNPARK {last} server-000", "ERR not_parked"),
+    ("lee", "PAUSE {last} power", "OK"),
+    ("lee", "RESUME {last}", "ERR not_paused"),
+  ] {
+    @after_restart(() => @check(name, request, expected))
+  }
+}
+
+// Many handhelds come back at once, and get the jobs that are first in line.
+fn Site.try_a_crowd(self) {
+  @after_restart(() => {
+    crowd = @technicians()[..100]
+    replies =
+      tasks.map(crowd, name => as_member(@port, name, handheld => ask(edit handheld, "NEXT 0")))
+    if Set.of(replies) != Set.of(List.filled_by(crowd.size, i => offer_in(i + 1))) {
+      panic("the crowd didn't get the first jobs")
+    }
+  })
+}
+
 fn main() {
   port = settings.port("PORT") else panic("PORT isn't set")
-  site = Site { port, memory: "64M", offer_count: 1_000 }
-  site.leave_lapsed_offers()
-  server = site.start(site.memory, accept_within)
-  site.check("bob", "NEXT 0", offer_in(1))
-  site.check("ann", "MOUNTED r0 server-000", "OK")
-  stop(server)
+  sites = [
+    Site { port, memory: "64M", offer_count: 1_000 },
+    Site { port: port + 1, memory: "32M", offer_count: 500 },
+  ]
+  _ = tasks.map(sites, site => {
+    site.leave_lapsed_offers()
+    site.after_restart(() => {
+      site.check("bob", "NEXT 0", offer_in(1))
+      site.check("ann", "MOUNTED r0 server-000", "OK")
+    })
+
+    site.try_each_request()
+    site.try_a_crowd()
+  })
 }
