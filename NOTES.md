@@ -47,7 +47,8 @@ A job is *in progress* from the moment it's offered until it's mounted, parked o
   already has stays open until it lapses, even across a restart. Asking again doesn't extend it.
 - A handheld that just loses its signal may keep its place, and get one offer, which then lapses.
 - Nobody is told when their offer lapses or a pause ends it. A waiting handheld gets a lapsed job
-  within about 250 ms.
+  within about 250 ms. If offers in many racks lapse at once, new offers wait until all of them have
+  been ended, which takes a sync of the disk for every 8 racks.
 - Offers go by the machine's clock, and one lapses at once if that's set back by over a minute, to
   before it was made. A smaller step back keeps it open for that much longer.
 - While the disk is full and an offer has lapsed, `NEXT` gets `ERR not_saved` unless its sender holds

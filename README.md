@@ -134,7 +134,7 @@ it's only tested that a request for it isn't turned away earlier:
 - A correction is refused exactly when the item doesn't exist, or it would take a unit from a job in
   progress, or break the weight order or the spacing of one. It then changes nothing. The figures
   that an item already has are never refused.
-- A check for lapsed offers ends all of them, and touches no other job.
+- A check for lapsed offers ends all of them in the racks that it covers, and touches no other job.
 - A job that's given back, recalled or found to have lapsed is at once safe to offer again, though
   in a paused rack it waits.
 
@@ -143,8 +143,8 @@ Of each request, once it has been parsed (src/talk.stet and src/main.stet):
   park, an unpark or a pause is in the name of whoever signed in, and a change gets the rack, items,
   figures, holder and reason that the request gave. Only `CORRECT` makes a correction.
 - The job that a technician already holds is looked up by their own name.
-- The check for lapsed offers comes before any report, park, correction or offer, in the same
-  change.
+- A report, a park or a correction comes after a check of its rack for lapsed offers, and an offer
+  after a check of every rack, in the same change.
 - A request that makes a change only succeeds if the store has said that it was saved. That a failure
   is then sent as `ERR`, and never as `OK`, is only tested.
 
@@ -170,6 +170,8 @@ all that `RACK` and `STOPS` list and count. That confirmed changes survive a cra
   get no corrections.
 - test/run.stet parks, pauses and lists ten 200-item racks on the built server, and then has 300
   technicians fill them. It corrects every item, kills the server and reads them back.
+- test/lapses.stet starts the built server with little memory, on offers in 500 and in 1,000 full
+  racks that have all lapsed. Each kind of request is tried first, and then 100 handhelds at once.
 
 ## The code
 gear.stet, job.stet and rack.stet have the rules for one rack, and state.stet saves the racks and

@@ -6,7 +6,7 @@ import server/rules
 import server/waiters
 import ./gear { Name }
 import ./job { OfferWindow }
-import ./state { Assignment, database, State }
+import ./state { Assignment, Batch, database, State }
 
 const sweep_interval = 250ms
 
@@ -43,19 +43,52 @@ fn Dispatcher.window_at(self, now: Moment) -> OfferWindow {
   OfferWindow { cutoff: now - @accept_within, now }
 }
 
-// Runs `apply` on a draft of the state, and returns once its edits are on disk. Lapsed offers are
-// ended first, so no request acts on one, however late the sweep is.
-pub fn Dispatcher.change<T: Copy + Owned, E: Copy + Owned>(
+// Runs `apply` on a draft of the state, and returns once its edits are on disk.
+fn Dispatcher.save<T: Copy + Owned, E: Copy + Owned>(
   self,
-  apply: pure fn(edit State, Moment) -> T fails E uses nothing,
+  apply: pure fn(edit State, OfferWindow) -> T fails E uses nothing,
 ) -> T {
-  result = database.change(rules.no_caller(), (state, tx) => {
-    state.end_lapsed_offers(@window_at(tx.now))
-    apply(edit state, tx.now)
-  })
-
+  result = database.change(rules.no_caller(), (state, tx) => apply(edit state, @window_at(tx.now)))
   Handhelds.wake(any_job, turns())
   result
+}
+
+// Saves a change to one rack. That rack's lapsed offers are ended first, so no request acts on one,
+// however late the sweep is.
+pub fn Dispatcher.change<E: Copy + Owned>(
+  self,
+  rack: Name,
+  apply: pure fn(edit State) fails E uses nothing,
+) {
+  @save((state, window) => {
+    state.end_lapsed_offers([rack], window)
+    apply(edit state)
+  })
+}
+
+type Attempt<T: Owned> = done(T) | backlog(Batch)
+
+// Like `change`, but the lapsed offers of every rack are ended first. If there are many, that takes
+// a change for each batch. A batch is picked a change ahead, so that callers who come at once all
+// pick the same one, and only the first has to rewrite it.
+fn Dispatcher.change_line<T: Copy + Owned>(
+  self,
+  apply: pure fn(edit State, Moment) -> T uses nothing,
+) -> T {
+  loop {
+    attempt = @save((state, window) => {
+      if state.end_all_lapsed_offers(window) {
+        Attempt<T>.done(apply(edit state, window.now))
+      } else {
+        :backlog(state.racks_with_lapsed_offers(window))
+      }
+    })
+
+    match take attempt {
+      :done(result) => return result
+      :backlog(racks) => @save((state, window) => state.end_lapsed_offers(racks, window))
+    }
+  }
 }
 
 // Returns what `view` finds, and saves nothing, so the state may still have offers that have
@@ -77,7 +110,7 @@ pub fn Dispatcher.read<T: Copy + Owned, E: Copy + Owned>(
 pub fn Dispatcher.sweep_offers(self) {
   while tasks.sleep(sweep_interval) is :woke {
     if database.state().racks_with_lapsed_offers(@window_at(Clock.now())).is_empty() { continue }
-    @change((_, _) => {}) catch failure { Log.line("can't end a lapsed offer yet: {failure}") }
+    @change_line((_, _) => {}) catch failure { Log.line("can't end a lapsed offer yet: {failure}") }
   }
 }
 
@@ -94,7 +127,8 @@ pub fn Dispatcher.next_job(
 ) -> Assignment? {
   if @read((state, window) => state.still_held_by(technician, window)) is some(held) { return held }
 
-  @change((_, _) => {})  // A lapsed job only gives anyone a turn once its offer has been ended.
+  // A lapsed job only gives anyone a turn once its offer has been ended.
+  @change_line((_, _) => {})
 
   turn = try waiters.wait_in_queue(
     edit connection,
@@ -112,7 +146,7 @@ pub fn Dispatcher.next_job(
 
 // Only the first in line may take a new job. Any other can just be told of one that it holds.
 fn Dispatcher.take_turn(self, technician: Name, is_first_in_line: Bool) -> Turn? {
-  assignment = @change((state, now) => {
+  assignment = @change_line((state, now) => {
     if is_first_in_line { state.assign(technician, now) } else { state.held_by(technician) }
   }) catch failure {
     return :failed(failure)

@@ -24,11 +24,15 @@ claim never uses State.pause except [talk.respond]
 claim never uses State.resume except [talk.respond]
 claim never uses Rack.resume except [State.resume]
 
-// A change ends the lapsed offers before a job is reported on, parked, corrected or handed out.
-claim before State.assign(_, _, _) inside Dispatcher.change { State.end_lapsed_offers called }
-claim before State.report(_, _, _, _, _) inside Dispatcher.change { State.end_lapsed_offers called }
-claim before State.park(_, _, _, _, _) inside Dispatcher.change { State.end_lapsed_offers called }
-claim before State.correct(_, _, _) inside Dispatcher.change { State.end_lapsed_offers called }
+// A change ends all lapsed offers before a job is handed out. It ends some before a job is reported
+// on, parked or corrected, and `respond` claims that those are the ones in that job's rack.
+claim before State.assign(_, _, _) inside Dispatcher.save {
+  State.end_all_lapsed_offers returned true
+}
+
+claim before State.report(_, _, _, _, _) inside Dispatcher.save { State.end_lapsed_offers called }
+claim before State.park(_, _, _, _, _) inside Dispatcher.save { State.end_lapsed_offers called }
+claim before State.correct(_, _, _) inside Dispatcher.save { State.end_lapsed_offers called }
 
 type AcceptTime = Duration where 1s <= it <= 24h, "has to be from 1s to 24h"
 

@@ -475,6 +475,35 @@ test "an offer from before a restart still lapses, and an accepted job never doe
   })
 }
 
+// A change ends the lapsed offers of up to 8 racks, so these counts are around one and two batches.
+test "however many offers lapse, their jobs go out again in their old order" {
+  count = each(7, 8, 9, 16, 17)
+  names = List.filled_by(count, i => "t{i}")
+  tokens = (names + ["lee"]).map(name => "{name}:{token_of(name)}").join(",")
+  settings = [
+    "TOKENS={tokens}",
+    "--listen",
+    "127.0.0.1:8090",
+    "--lead",
+    "lee",
+    "--accept-within",
+    "1h",
+  ]
+  scenarios.run(main, settings: settings, () => {
+    connect(["lee"] + names.map(name => name[..]))
+    for i in 0..count { expect send("lee", "PLAN r{i} a 1-1 5") == "OK" }
+
+    // The job that's first in line has the newest offer, so it's in the last batch.
+    expect send("lee", "PAUSE r0 later") == "OK"
+    for i in 1..count { expect send(names[i], "NEXT") == "OFFER r{i} a 1-1 5" }
+    expect send("lee", "RESUME r0") == "OK"
+    expect send("t0", "NEXT") == "OFFER r0 a 1-1 5"
+
+    move_clock(each(1h, -1h))
+    for i, name in names.reversed() { expect send(name, "NEXT 0") == "OFFER r{i} a 1-1 5" }
+  })
+}
+
 test "on a full disk, a lead can see who's at work, and a lapsed job is waiting" {
   with_server(() => {
     expect send("lee", "PLAN r a 1-2 5 b 9-9 5") == "OK"

@@ -96,13 +96,18 @@ fn respond(
   claim before State.assign(_, technician, _) { technician == member.name and request is :next(_) }
   claim before State.held_by(_, technician) { technician == member.name }
 
+  // A rack's lapsed offers are ended before a job there is reported on, parked or corrected.
+  claim before State.report(_, rack, _, _, _) { State.end_lapsed_offers(names: [rack]) called }
+  claim before State.park(_, rack, _, _, _) { State.end_lapsed_offers(names: [rack]) called }
+  claim before State.correct(_, rack, _) { State.end_lapsed_offers(names: [rack]) called }
+
   // A request is only confirmed if its change was made, and the store has said that it's saved.
   // Only a read, which can't edit the state, gets by without that.
   claim if succeeds and request is not :list(_) | :stops | :next(_) {
     saved_state.Database.change returned _ and saved_state.Database.change never failed
   }
 
-  claim if succeeds { Dispatcher.change never failed }
+  claim if succeeds { Dispatcher.save never failed }
 
   claim if succeeds and request is :plan(_, _) { State.plan returned _ }
   claim if succeeds and request is :correct(_, _) { State.correct returned _ }
@@ -117,23 +122,24 @@ fn respond(
   if request.needs_lead() and not member.is_lead { fail Refusal.leads_only }
 
   match request {
-    :plan(rack, items) => dispatcher.change((state, _) => state.plan(rack, items))
-    :correct(rack, item) => dispatcher.change((state, _) => state.correct(rack, item))
-    :remove(rack, item) => dispatcher.change((state, _) => state.remove(rack, item))
-    :recall(rack, item, holder) => dispatcher.change((state, _) => state.recall(rack, item, holder))
+    :plan(rack, items) => dispatcher.change(rack, state => state.plan(rack, items))
+    :correct(rack, item) => dispatcher.change(rack, state => state.correct(rack, item))
+    :remove(rack, item) => dispatcher.change(rack, state => state.remove(rack, item))
+    :recall(rack, item, holder) =>
+      dispatcher.change(rack, state => state.recall(rack, item, holder))
     :list(rack) =>
       return protocol.format_listing(dispatcher.read((state, window) => state.jobs(rack, window)))
     :next(timeout) =>
       return protocol.format_assignment(dispatcher.next_job(edit connection, member.name, timeout))
     :report(rack, item, report) =>
-      dispatcher.change((state, _) => state.report(rack, item, member.name, report))
+      dispatcher.change(rack, state => state.report(rack, item, member.name, report))
     :park(rack, item, reason) =>
-      dispatcher.change((state, _) => state.park(rack, item, member, reason))
-    :unpark(rack, item) => dispatcher.change((state, _) => state.unpark(rack, item, member))
+      dispatcher.change(rack, state => state.park(rack, item, member, reason))
+    :unpark(rack, item) => dispatcher.change(rack, state => state.unpark(rack, item, member))
     :pause(rack, reason) =>
-      dispatcher.change((state, _) => state.pause(rack, Stop { who: member.name, reason }))
+      dispatcher.change(rack, state => state.pause(rack, Stop { who: member.name, reason }))
     :resume(rack, lead) =>
-      dispatcher.change((state, _) => state.resume(rack, lead else member.name))
+      dispatcher.change(rack, state => state.resume(rack, lead else member.name))
     :stops =>
       return protocol.format_holdups(dispatcher.read((state, window) => state.holdups(window)))
   }
