@@ -305,6 +305,28 @@ test "a newcomer who asks just as jobs are freed doesn't pass those who are wait
   })
 }
 
+test "a handheld keeps its place in line while the disk is busy with other people's changes" {
+  with_server(() => {
+    connect(["lou"])
+    expect send("lou", "PLAN q x 1-1 5\nPAUSE q cabling") == "OK\nOK"
+    set_disk_fault(:slow(100ms))
+    steps = [
+      (0ms, "lee", "PLAN r a 1-1 5"),
+      (25ms, "ann", "NEXT"),
+      (50ms, "lou", "PAUSE q power"),
+      (75ms, "bob", "NEXT"),
+      (150ms, "cy", "NEXT"),
+      (1_000ms, "lou", "PLAN r b 5-5 5"),
+    ]
+    replies = tasks.map(steps, ((at, who, request)) => {
+      wait(at)
+      send(who, request, 3s)
+    })
+
+    expect replies == ["OK", "OFFER r a 1-1 5", "OK", "OFFER r b 5-5 5", "", "OK"]
+  })
+}
+
 test "a wait ends when its time is up, and otherwise outlasts the idle timeout" {
   with_server(() => {
     expect send("ann", "NEXT 5") == ""
