@@ -175,6 +175,45 @@ test "no handheld waits while the model has a job for its technician" (_seed: si
   })
 }
 
+// Handhelds ask a few milliseconds apart while others' changes are being saved. Jobs come a few at
+// a time, so a handheld may find none just before one is planned or freed.
+test "however slow the disk is, jobs go to handhelds in the order that they asked" (
+  _seed: sim.Seed,
+) {
+  scenarios.run(main.main, settings: crew_settings(), () => {
+    connect(technicians.map(name => name[..]))
+    leads = List.filled_by(5, i => Handheld { connection: "lead{i}", who: "lee" })
+    for lead in leads { lead.sign_in() }
+    expect send("lead0", "PLAN q x 1-1 5\nPAUSE q lunch") == "OK\nOK"
+
+    simulate(only: [], () => {
+      sim.set_max_delay(0s)
+      set_disk_fault(:slow(sim.one_of([3ms, 30ms, 100ms])))
+
+      var steps = List<(Duration, Text, Text)>(), at = 0s
+      for i, lead in leads {
+        at += sim.one_of([1ms, 25ms, 75ms])
+        request = sim.one_of(["PLAN r i{i} {2 * i + 1}-{2 * i + 1} 5", "PAUSE q reason{i}"])
+        steps.push((at, lead.connection, request))
+
+        at += sim.one_of([1ms, 25ms, 75ms])
+        if technicians.get(i) is some(name) { steps.push((at, name, "NEXT")) }
+      }
+
+      _ = tasks.map(steps, ((delay, connection, request)) => {
+        wait(delay)
+        send(connection, request, 2s)
+      })
+
+      expect send("lead0", "PLAN r a 20-20 5 b 30-30 5 c 40-40 5 d 50-50 5") == "OK"
+      wait(1s)
+      listing = send("lead0", "RACK r")
+      holders = listing.lines()[1..=technicians.size].map(row => copy (row.cut_last(' ').1 else ""))
+      expect holders == technicians
+    })
+  })
+}
+
 // ## Concurrent requests
 
 data Step { who: Text, request: Text }
