@@ -22,6 +22,7 @@ A job is *in progress* from the moment it's offered until it's mounted, parked o
 7. I'm never offered a parked job, and nobody can get or accept an offer in a paused rack.
 8. A correction changes one item's span and weight, and nothing else. No other request changes those.
 9. My pause ends only by my own `RESUME`, or one that names me.
+10. A handheld that asked after me never gets a new job while I'm still waiting.
 
 ## Other rules
 - All racks share one line of jobs, in the order planned. A blocked job is passed over and keeps its
@@ -43,6 +44,9 @@ A job is *in progress* from the moment it's offered until it's mounted, parked o
 - A job that's given back may be offered to the same technician again, if they're next in line.
 - Offers have no numbers. If the same technician takes the same job again, a `RETURN`, `PARK` or
   `RECALL` from the first time that's late or repeated takes it from them.
+- A handheld joins the line when the server reads its `NEXT`, once its earlier replies have been sent.
+- A `NEXT` whose time is up doesn't get `NONE` while there's still a job to offer. It stays in line
+  as those ahead take theirs, and gets one if any is left over.
 - A handheld that disconnects, or closes its sending side, loses its place in line. An offer that it
   already has stays open until it lapses, even across a restart. Asking again doesn't extend it.
 - A handheld that just loses its signal may keep its place, and get one offer, which then lapses.

@@ -112,6 +112,8 @@ Of each change (src/state.stet and src/rack.stet). Where one "works", saving it 
 it's only tested that a request for it isn't turned away earlier:
 - When their turn comes, a technician who has no job is offered the first safe one in the whole line
   that's neither parked nor in a paused rack, if there is one. One who has a job gets that one again.
+  Nobody gets a new job while a technician who's listed as ahead of them has none. Keeping that list
+  in the order of asking is only tested.
 - A report (`ACCEPT`, `MOUNTED` or `RETURN`), a recall, a removal, a park or an unpark changes the
   item that it names, and nothing else in any rack.
 - `ACCEPT` and `RETURN` work for the job's holder and nobody else, and `MOUNTED` only for the
@@ -161,8 +163,8 @@ all that `RACK` and `STOPS` list and count. That confirmed changes survive a cra
 - src/main.tests has examples of each command, on a simulated network, disk and clock, and
   src/stops.tests has one long example of parking, pausing and correcting.
 - src/histories.tests compares the server with a plain model: one request at a time, handhelds
-  waiting in line, concurrent requests while offers lapse, and each kind of change while something
-  fails.
+  waiting in line, concurrent requests while offers lapse, requests while nothing can be saved, and
+  each kind of change while something fails. It also has handhelds ask at random times on a slow disk.
 - src/crews.tests checks spacing and weight order at every step of simulated crews, who park jobs,
   and whose lead plans, recalls, removes, unparks and pauses as they work. `stet test --thorough`
   tries each single crash, power failure and disk fault in the part of a shift that has faults. The
@@ -175,5 +177,6 @@ all that `RACK` and `STOPS` list and count. That confirmed changes survive a cra
 
 ## The code
 gear.stet, job.stet and rack.stet have the rules for one rack, and state.stet saves the racks and
-picks the next job among them. dispatch.stet makes each change and keeps the handhelds in line.
-talk.stet serves a connection, with protocol.stet for its text and crew.stet for sign-in.
+picks the next job among them. line.stet keeps the handhelds in line, and dispatch.stet gives them their
+turns and makes each change. talk.stet serves a connection, with protocol.stet for its text and
+crew.stet for sign-in.

@@ -1,4 +1,4 @@
-// Makes the changes that connections ask for, and keeps handhelds in line for the next job.
+// Makes the changes that connections ask for, and gives each handheld in line its turn.
 import error
 import tasks
 import server/listener
@@ -6,36 +6,11 @@ import server/rules
 import server/waiters
 import ./gear { Name }
 import ./job { OfferWindow }
+import ./line { Handhelds }
 import ./state { Assignment, Batch, database, State }
 
 const sweep_interval = 250ms
-
-// A handheld waits under two keys. All of them share this one, since anyone can do any job. The
-// other is its technician's name, for a job that they get on another connection.
-const any_job = "any job"  // No name has a space.
-
-// The line isn't saved, since a restart closes every connection that's in it.
-pub shared port Handhelds = Line { answer, wake }
-pub type Line { waiting: waiters.Waiters = waiters.Waiters.new() }
-
-pub fn Line.new() -> Line { Line {} }
-
-fn Line.answer(edit self, query: waiters.Query, for_anyone: Size, own: Size) -> waiters.Reply {
-  @waiting.answer(query, key => if key == any_job.bytes { for_anyone } else { own })
-}
-
-fn Line.wake(edit self, key: Str, turns: Size) { @waiting.wake(key, turns) }
-
-// How many waiting handhelds may try for a job now. It's never more than one, because taking a job
-// can block its neighbors, and whoever has waited longest has to get the first.
-fn turns() -> Size {
-  if database.state().has_available_job() { 1 } else { 0 }
-}
-
-// A technician's handhelds are told of the job that they hold one after another.
-fn own_turns(technician: Name) -> Size {
-  if database.state().holds_job(technician) { 1 } else { 0 }
-}
+const overtime = 50ms
 
 pub data Dispatcher { accept_within: Duration }
 
@@ -49,7 +24,7 @@ fn Dispatcher.save<T: Copy + Owned, E: Copy + Owned>(
   apply: pure fn(edit State, OfferWindow) -> T fails E uses nothing,
 ) -> T {
   result = database.change(rules.no_caller(), (state, tx) => apply(edit state, @window_at(tx.now)))
-  Handhelds.wake(any_job, turns())
+  if database.state().has_available_job() { Handhelds.wake_front() }
   result
 }
 
@@ -125,33 +100,62 @@ pub fn Dispatcher.next_job(
   technician: Name,
   timeout: Duration,
 ) -> Assignment? {
-  if @read((state, window) => state.still_held_by(technician, window)) is some(held) { return held }
+  // A handheld that isn't reading its replies mustn't hold up the line while they're sent.
+  connection.flush()
 
-  // A lapsed job only gives anyone a turn once its offer has been ended.
-  @change_line((_, _) => {})
+  // This comes before any wait for the disk, in which a later handheld could pass.
+  _ticket = Handhelds.join(technician)
+  if @try_for_job(technician) is some(assignment) { return assignment }
 
-  turn = try waiters.wait_in_queue(
-    edit connection,
-    [any_job, technician],
-    timeout,
-    waiters.WaitOptions { max_keys: 2 },
-    query => Handhelds.answer(query, turns(), own_turns(technician)),
-    key => @take_turn(technician, key == any_job.bytes),
-  )
-  match turn {
-    :assigned(assignment) => assignment
-    :failed(failure) => fail failure
+  var time = timeout
+  loop {
+    turn = waiters.wait_in_queue(
+      edit connection,
+      [technician],
+      time,
+      waiters.WaitOptions { serve_half_closed: timeout == 0s },
+      query => Handhelds.answer(query, has_turn(technician)),
+      _ => @take_turn(technician),
+    )
+    match turn {
+      some(:assigned(assignment)) => return assignment
+      some(:failed(failure)) => fail failure
+      // Its time is up, but those ahead are still taking jobs, and may leave one over.
+      none if database.state().has_available_job() and not listener.is_stopping() => time = overtime
+      none => return none
+    }
   }
 }
 
-// Only the first in line may take a new job. Any other can just be told of one that it holds.
-fn Dispatcher.take_turn(self, technician: Name, is_first_in_line: Bool) -> Turn? {
-  assignment = @change_line((state, now) => {
-    if is_first_in_line { state.assign(technician, now) } else { state.held_by(technician) }
-  }) catch failure {
-    return :failed(failure)
+// Whether the technician has a job to be told of, or may try for one that's available.
+fn has_turn(technician: Name) -> Bool {
+  state = database.state()
+  state.holds_job(technician)
+    or (state.has_available_job() and Handhelds.ahead_of(technician) is not none)
+}
+
+fn Dispatcher.take_turn(self, technician: Name) -> Turn? {
+  assignment = @try_for_job(technician) catch failure { return :failed(failure) }
+  :assigned(try assignment)
+}
+
+// Several handhelds may try at once, and in any order, since `assign` lets none of them pass
+// another.
+fn Dispatcher.try_for_job(self, technician: Name) -> Assignment? {
+  claim before State.held_by(_, name) { name == technician }
+  claim before State.assign(_, name, others, _) {
+    name == technician
+      and any Handhelds.ahead_of(asker) returned listed {
+        asker == technician and listed is some(names) and names == others
+      }
   }
 
-  Handhelds.wake(technician, own_turns(technician))
-  :assigned(try assignment)
+  // A holder is answered by a read, which works even if the disk is full.
+  if database.state().holds_job(technician) {
+    held = @read((state, window) => state.still_held_by(technician, window))
+    if held is not none { return held }
+  }
+
+  ahead = Handhelds.ahead_of(technician)
+  @change_line((state, now) => state.assign(technician, try ahead, now))
 }

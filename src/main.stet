@@ -5,7 +5,8 @@ import tasks
 import server/listener
 import server/saved_state
 import ./crew { Crew }
-import ./dispatch { Dispatcher, Handhelds }
+import ./dispatch { Dispatcher }
+import ./line { Handhelds }
 import ./rack { Rack }
 import ./state { database, State }
 import ./talk
@@ -26,7 +27,7 @@ claim never uses Rack.resume except [State.resume]
 
 // A change ends all lapsed offers before a job is handed out. It ends some before a job is reported
 // on, parked or corrected, and `respond` claims that those are the ones in that job's rack.
-claim before State.assign(_, _, _) inside Dispatcher.save {
+claim before State.assign(_, _, _, _) inside Dispatcher.save {
   State.end_all_lapsed_offers returned true
 }
 
@@ -61,7 +62,7 @@ fn main() {
   system.private_file_modes()  // so that this machine's other users can't read what it saves
   options = cli.read<Options>("mounting-queue")
   roster = crew.from_env(options.lead)
-  with saved_state.Store = database.open(), Handhelds = dispatch.Line.new() {
+  with saved_state.Store = database.open(), Handhelds = line.Line.new() {
     database.upkeep().run(() => serve(options, roster))
   }
 }

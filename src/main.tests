@@ -16,6 +16,17 @@ fn with_server(scenario: fn()) {
   })
 }
 
+// The technicians are t0, t1 and so on, and their offers last an hour.
+fn with_large_crew(size: Size, scenario: fn([Text])) {
+  names = List.filled_by(size, i => "t{i}")
+  tokens = (names + ["lee"]).map(name => "{name}:{token_of(name)}").join(",")
+  flags: List<Text> = ["--listen", "127.0.0.1:8090", "--lead", "lee", "--accept-within", "1h"]
+  scenarios.run(main, settings: flags + ["TOKENS={tokens}"], () => {
+    connect(["lee"] + names.map(name => name[..]))
+    scenario(names)
+  })
+}
+
 // ## Signing in
 
 test "a connection has to begin with a valid token, or nothing that it sends is run" {
@@ -327,6 +338,48 @@ test "a handheld keeps its place in line while the disk is busy with other peopl
   })
 }
 
+// Only the first 32 try for a job at once.
+test "a long line is served in order, and without delay" {
+  with_large_crew(70, names => {
+    for name in names { expect send(name, "NEXT", 10ms) == "" }
+    items = List.filled_by(names.size - 1, i => "i{i} {2 * i + 1}-{2 * i + 1} 5")
+    expect send("lee", "PLAN r {items.join(" ")}") == "OK"
+
+    replies = tasks.map(names, name => receive(name, 10ms))
+    expect replies == items.map(item => "OFFER r {item}") + [""]
+  })
+}
+
+test "a newcomer who won't wait still gets a job that those ahead leave over" {
+  with_server(() => {
+    for name in ["bob", "ann"] { expect send(name, "NEXT", 100ms) == "" }
+    set_disk_fault(:slow(600ms))
+    (last, expected) = each((" c 9-9 5", "OFFER r1 c 9-9 5"), ("", "NONE"))
+    expect send("lee", "PLAN r1 a 1-1 5 b 5-5 5{last}", 3s) == "OK"
+    expect send("cy", "NEXT 0", 5s) == expected
+    expect receive("bob") == "OFFER r1 a 1-1 5"
+    expect receive("ann") == "OFFER r1 b 5-5 5"
+  })
+}
+
+test "a handheld that has stopped reading its replies doesn't hold up the line" {
+  with_server(() => {
+    items = List.filled_by(200, i => "{i.zero_pad(64)} 1-1 5").join(" ")
+    expect send("lee", "PLAN q {items}\nPAUSE q lunch") == "OK\nOK"
+
+    // The replies come once lee has stopped listening, and fill the connection before some NEXT.
+    set_disk_fault(:slow(300ms))
+    expect send("lee", "PAUSE q power\n{"RACK q\nNEXT 1\n".repeat(10)}", 100ms) == ""
+    wait(15s)
+    set_disk_fault(:ok)
+
+    connect(["lou"])
+    expect send("bob", "NEXT") == ""
+    expect send("lou", "PLAN r a 1-1 5") == "OK"
+    expect receive("bob") == "OFFER r a 1-1 5"
+  })
+}
+
 test "a wait ends when its time is up, and otherwise outlasts the idle timeout" {
   with_server(() => {
     expect send("ann", "NEXT 5") == ""
@@ -500,19 +553,7 @@ test "an offer from before a restart still lapses, and an accepted job never doe
 // A change ends the lapsed offers of up to 8 racks, so these counts are around one and two batches.
 test "however many offers lapse, their jobs go out again in their old order" {
   count = each(7, 8, 9, 16, 17)
-  names = List.filled_by(count, i => "t{i}")
-  tokens = (names + ["lee"]).map(name => "{name}:{token_of(name)}").join(",")
-  settings = [
-    "TOKENS={tokens}",
-    "--listen",
-    "127.0.0.1:8090",
-    "--lead",
-    "lee",
-    "--accept-within",
-    "1h",
-  ]
-  scenarios.run(main, settings: settings, () => {
-    connect(["lee"] + names.map(name => name[..]))
+  with_large_crew(count, names => {
     for i in 0..count { expect send("lee", "PLAN r{i} a 1-1 5") == "OK" }
 
     // The job that's first in line has the newest offer, so it's in the last batch.

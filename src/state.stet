@@ -134,7 +134,7 @@ fn State.first_available_rack(self) -> Name? {
 pub fn State.holds_job(self, technician: Name) -> Bool {
   claim result == not @is_free(technician)
 
-  @racks.find(it => it.holder, technician) is not none
+  @racks.count_by(it => it.holder, technician) > 0
 }
 
 pub fn State.held_by(self, technician: Name) -> Assignment? {
@@ -209,12 +209,15 @@ pub fn State.correct(edit self, rack_name: Name, item: Item) {
   @edit_job(rack_name, item.name, (rack, at) => rack.correct(at, item))
 }
 
-// Offers the first available job in line. A technician who already holds a job gets that one again,
-// so a handheld that has lost a reply can simply ask once more.
-pub fn State.assign(edit self, technician: Name, now: Moment) -> Assignment? {
-  spec is_new_offer = (old self).is_free(technician) and not (old self).has_nothing_to_offer()
+// Offers the first available job in line, unless one of the technicians who are `ahead` still needs
+// one. A technician who already holds a job gets that one again, so a handheld that has lost a
+// reply can simply ask once more.
+pub fn State.assign(edit self, technician: Name, ahead: [Name], now: Moment) -> Assignment? {
+  spec is_their_turn = every other in ahead { not (old self).is_free(other) }
+  spec is_new_offer =
+    (old self).is_free(technician) and is_their_turn and not (old self).has_nothing_to_offer()
 
-  // A technician who is free gets the first job in the whole line that's safe to do.
+  // At their turn, a technician who is free gets the first job in the whole line that's safe to do.
   claim if is_new_offer and (old self).is_valid() {
     result is some(offer) and any at, job in (old self).jobs_in(offer.rack) {
       (old self).may_offer(offer.rack, job)
@@ -229,12 +232,13 @@ pub fn State.assign(edit self, technician: Name, now: Moment) -> Assignment? {
   claim if result is some(held) {
     @jobs_in(held.rack).has(held.job) and is_held_by(held.job, technician)
   } else {
-    @is_free(technician) and @has_nothing_to_offer()
+    @is_free(technician) and (@has_nothing_to_offer() or not is_their_turn)
   }
 
   claim if (old self).is_valid() { @is_valid() }
 
   if @held_by(technician) is some(held) { return held }
+  if not ahead.all(other => @holds_job(other)) { return none }
 
   name = try @first_available_rack()
   var rack = @racks.get(name) else panic("the index lists this rack")

@@ -93,7 +93,10 @@ fn respond(
     identical(by, member) and request == :unpark(rack, item)
   }
 
-  claim before State.assign(_, technician, _) { technician == member.name and request is :next(_) }
+  claim before State.assign(_, technician, _, _) {
+    technician == member.name and request is :next(_)
+  }
+
   claim before State.held_by(_, technician) { technician == member.name }
 
   // A rack's lapsed offers are ended before a job there is reported on, parked or corrected.
