@@ -54,7 +54,8 @@ A job is *in progress* from the moment it's offered until it's mounted, parked o
   within about 250 ms. If offers in many racks lapse at once, new offers wait until all of them have
   been ended, which takes a sync of the disk for every 8 racks.
 - Offers go by the machine's clock, and one lapses at once if that's set back by over a minute, to
-  before it was made. A smaller step back keeps it open for that much longer.
+  before it was made. A smaller step back keeps it open for that much longer. A lapse is only final
+  once it's saved, so on a full disk, setting the clock back can open an offer again.
 - While the disk is full and an offer has lapsed, `NEXT` gets `ERR not_saved` unless its sender holds
   a job. A handheld that was already waiting keeps its place.
 - While memory is nearly full, `PAUSE` may get `ERR not_saved`, as `PLAN` does. A `STOPS` whose reply

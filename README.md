@@ -96,7 +96,7 @@ working at a span that the server takes to be free.
 Of every state that's saved, whichever change made it (src/rack.stet, and `rules` in src/state.stet):
 - No job is offered or accepted while a heavier item below it is unmounted, parked or not.
 - There's always a free unit between two jobs in progress in a rack. No change takes a unit from a
-  job that's held, so that goes for every span that it has had while it's been held.
+  job that stays held, so that goes for every span that it has had since it was offered.
 - A technician holds at most one job, in all the racks.
 - No two items in a rack have the same name, and no two jobs have the same place in line. A new job
   goes behind all earlier ones, and no job ever changes its place.

@@ -3,6 +3,7 @@ import error
 import tasks
 import server/listener
 import server/rules
+import server/saved_state
 import server/waiters
 import ./gear { Name }
 import ./job { OfferWindow }
@@ -23,9 +24,11 @@ fn Dispatcher.save<T: Copy + Owned, E: Copy + Owned>(
   self,
   apply: pure fn(edit State, OfferWindow) -> T fails E uses nothing,
 ) -> T {
-  result = database.change(rules.no_caller(), (state, tx) => apply(edit state, @window_at(tx.now)))
+  claim if succeeds { saved_state.Database.change returned _ }
+
+  value = database.change(rules.no_caller(), (state, tx) => apply(edit state, @window_at(tx.now)))
   if database.state().has_available_job() { Handhelds.wake_front() }
-  result
+  value
 }
 
 // Saves a change to one rack. That rack's lapsed offers are ended first, so no request acts on one,

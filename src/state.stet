@@ -153,7 +153,13 @@ pub fn State.held_by(self, technician: Name) -> Assignment? {
 // Like `held_by`, but an offer that has lapsed doesn't count, even if it hasn't been ended yet.
 pub fn State.still_held_by(self, technician: Name, window: OfferWindow) -> Assignment? {
   claim if result is some(held) {
-    is_held_by(held.job, technician) and not is_lapsed(held.job, window)
+    @jobs_in(held.rack).has(held.job)
+      and is_held_by(held.job, technician)
+      and not is_lapsed(held.job, window)
+  } else if @is_valid() {
+    every rack: Name {
+      every job in @jobs_in(rack) { is_lapsed(job, window) or not is_held_by(job, technician) }
+    }
   }
 
   held = try @held_by(technician)
