@@ -7,7 +7,7 @@ import server/saved_state
 import server/waiters
 import ./gear { Name }
 import ./job { OfferWindow }
-import ./line { Handhelds }
+import ./line { Handhelds, Ticket }
 import ./state { Assignment, Batch, database, State }
 
 const sweep_interval = 250ms
@@ -107,18 +107,18 @@ pub fn Dispatcher.next_job(
   connection.flush()
 
   // This comes before any wait for the disk, in which a later handheld could pass.
-  _ticket = Handhelds.join(technician)
-  if @try_for_job(technician) is some(assignment) { return assignment }
+  ticket = Handhelds.join(technician)
+  if @try_for_job(technician, ticket) is some(assignment) { return assignment }
 
   var time = timeout
   loop {
     turn = waiters.wait_in_queue(
       edit connection,
-      [technician],
+      [line.key_of(ticket.number)],
       time,
       waiters.WaitOptions { serve_half_closed: timeout == 0s },
-      query => Handhelds.answer(query, has_turn(technician)),
-      _ => @take_turn(technician),
+      query => Handhelds.answer(query, has_turn(technician, ticket)),
+      _ => @take_turn(technician, ticket),
     )
     match turn {
       some(:assigned(assignment)) => return assignment
@@ -131,25 +131,25 @@ pub fn Dispatcher.next_job(
 }
 
 // Whether the technician has a job to be told of, or may try for one that's available.
-fn has_turn(technician: Name) -> Bool {
+fn has_turn(technician: Name, ticket: Ticket) -> Bool {
   state = database.state()
   state.holds_job(technician)
-    or (state.has_available_job() and Handhelds.ahead_of(technician) is not none)
+    or (state.has_available_job() and Handhelds.ahead_of(ticket.number) is not none)
 }
 
-fn Dispatcher.take_turn(self, technician: Name) -> Turn? {
-  assignment = @try_for_job(technician) catch failure { return :failed(failure) }
+fn Dispatcher.take_turn(self, technician: Name, ticket: Ticket) -> Turn? {
+  assignment = @try_for_job(technician, ticket) catch failure { return :failed(failure) }
   :assigned(try assignment)
 }
 
 // Several handhelds may try at once, and in any order, since `assign` lets none of them pass
 // another.
-fn Dispatcher.try_for_job(self, technician: Name) -> Assignment? {
+fn Dispatcher.try_for_job(self, technician: Name, ticket: Ticket) -> Assignment? {
   claim before State.held_by(_, name) { name == technician }
   claim before State.assign(_, name, others, _) {
     name == technician
-      and any Handhelds.ahead_of(asker) returned listed {
-        asker == technician and listed is some(names) and names == others
+      and any Handhelds.ahead_of(number) returned listed {
+        number == ticket.number and listed is some(names) and names == others
       }
   }
 
@@ -159,6 +159,6 @@ fn Dispatcher.try_for_job(self, technician: Name) -> Assignment? {
     if held is not none { return held }
   }
 
-  ahead = Handhelds.ahead_of(technician)
+  ahead = Handhelds.ahead_of(ticket.number)
   @change_line((state, now) => state.assign(technician, try ahead, now))
 }

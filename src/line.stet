@@ -9,7 +9,7 @@ const front_size = 32
 pub shared port Handhelds = Line { join, leave, ahead_of, answer, wake_front }
 
 // `askers` has the order. `waiting` can't, since a handheld only joins that once it has tried for a
-// job, which waits for the disk. There each technician is a key, and their handhelds take turns.
+// job, which waits for the disk. There each handheld waits under a key of its own.
 pub type Line {
   askers: List<Asker> = [],
   last_number: Int = 0,
@@ -19,7 +19,9 @@ pub type Line {
 data Asker { number: Int, technician: Name }
 
 // A handheld is in line for as long as it has its ticket, however its request ends.
-pub unique type Ticket { number: Int } cleanup Handhelds.leave(number)
+pub unique type Ticket { pub readonly number: Int } cleanup Handhelds.leave(number)
+
+pub fn key_of(number: Int) -> Text { "{number}" }
 
 pub fn Line.new() -> Line { Line {} }
 
@@ -31,17 +33,21 @@ fn Line.join(edit self, technician: Name) -> Ticket {
 
 fn Line.leave(edit self, number: Int) {
   at = @askers.find_where(asker => asker.number == number) else return  // A cleanup may run twice.
-  asker = @askers.remove(at)
-  @waiting.wake(asker.technician, 1)  // Their other handhelds have to hear of any new job.
-  if at < front_size and @askers.get(front_size - 1) is some(newest) {
-    @waiting.wake(newest.technician, 1)
+  technician = @askers.remove(at).technician
+
+  // The technician's other handhelds hear of a new job one after another.
+  if @askers.first_where(other => other.technician == technician) is some(other) {
+    @waiting.wake(key_of(other.number), 1)
+  }
+
+  if at < front_size and @askers.get(front_size - 1) is some(newly_at_front) {
+    @waiting.wake(key_of(newly_at_front.number), 1)
   }
 }
 
-// Returns the technicians who are ahead of all of this one's handhelds, or none if this one isn't
-// at the front yet.
-fn Line.ahead_of(self, technician: Name) -> List<Name>? {
-  at = try @askers.first_items(front_size).find_where(asker => asker.technician == technician)
+// Returns the technicians whose handhelds are ahead of this one, or none if it isn't at the front.
+fn Line.ahead_of(self, number: Int) -> List<Name>? {
+  at = try @askers.first_items(front_size).find_where(asker => asker.number == number)
   @askers[..at].map(asker => asker.technician)
 }
 
@@ -50,5 +56,5 @@ fn Line.answer(edit self, query: waiters.Query, has_turn: Bool) -> waiters.Reply
 }
 
 fn Line.wake_front(edit self) {
-  for asker in @askers.first_items(front_size) { @waiting.wake(asker.technician, 1) }
+  for asker in @askers.first_items(front_size) { @waiting.wake(key_of(asker.number), 1) }
 }

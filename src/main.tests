@@ -451,6 +451,20 @@ test "a job that's given straight back doesn't let a second connection pass the 
   })
 }
 
+test "a second connection doesn't take the place of a first that leaves the line" {
+  with_server(() => {
+    expect send("again", "HELLO {token_of("ann")}") == "OK ann"
+    for name in ["ann", "bob"] { expect send(name, "NEXT", 100ms) == "" }
+
+    set_disk_fault(:slow(500ms))
+    expect send("lee", "PLAN r1 a 1-1 5", 100ms) == ""
+    expect send("again", "NEXT", 100ms) == ""
+    close("ann")
+    expect receive("bob", 2s) == "OFFER r1 a 1-1 5"
+    expect receive("again") == ""
+  })
+}
+
 test "of three who ask at once for two touching jobs, one gets a job" {
   with_server(() => {
     expect send("lee", "PLAN r1 a 1-1 5 b 2-2 5") == "OK"
