@@ -80,10 +80,37 @@ at the right units anyway, correct its record once it's mounted.
 
 A refused request gets `ERR reason` and changes nothing. src/refusal.stet lists the reasons. Accepting
 an offer too late gets `ERR not_yours`. If the disk fails or memory is full, the reply is
-`ERR not_saved` or `ERR maybe_saved`. After those, or a lost connection, you can send the same
-request again. While nothing can be saved, `RACK`, `STOPS` and a holder's `NEXT` still answer as
-usual. The server closes the connection after a failed sign-in, an unknown command,
-`ERR line_too_long` (over 20,000 bytes) or `ERR server_full`.
+`ERR not_saved` or `ERR maybe_saved`. While nothing can be saved, `RACK`, `STOPS` and a holder's
+`NEXT` still answer as usual. The server closes the connection after a failed sign-in, an unknown
+command, `ERR line_too_long` (over 20,000 bytes) or `ERR server_full`.
+
+## What to watch for
+**A pause doesn't reach someone who has accepted a job.** Their handheld gets the usual replies, so
+the lead has to tell them to stop. `RACK` shows who they are. The same goes for a recall or a
+correction.
+
+**An accepted job never lapses.** If its holder goes silent, it holds up the jobs that wait for it
+until a lead recalls it.
+
+**`ACCEPT` accepts your present offer of that item.** If an earlier offer ended and the job was
+moved, that may be at other units than the ones you saw. So a handheld that has missed a reply to
+`NEXT` should ask again before it accepts.
+
+**Sending a request again can undo something newer.** After `ERR maybe_saved` or a lost connection,
+the first request may have worked, and others may have acted since. The server can't tell a repeat
+from a new request, so look before you repeat one of these:
+
+| A repeated | Can | First look at |
+|-|-|-|
+| `REMOVE` | remove a newer item that was planned under the same name | `RACK` |
+| `CORRECT` | undo a newer correction | `RACK` |
+| `UNPARK` | put back in line a job that has been parked again | `STOPS` |
+| `RESUME` | end a newer pause by the same lead | `STOPS` |
+| `RETURN`, `PARK` or `RECALL` | take a job that its holder has taken again | `RACK` |
+
+Send it again only if the listing still shows what you meant to change. If it may be something newer
+that looks the same, ask whoever it belongs to. After `ERR not_saved` nothing was changed, so you can
+simply try again.
 
 ## What's proved
 A job is *in progress*, and its technician *holds* it, while it's offered or accepted. One item is
