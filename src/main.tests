@@ -104,6 +104,18 @@ test "a plan is saved whole or not at all, and survives a power failure" {
   })
 }
 
+test "a plan that's refused for one item adds none of the others" {
+  with_server(() => {
+    expect send("lee", "PLAN r4 sw 20-20 4500") == "OK"
+    expect send("ann", "NEXT 0") == "OFFER r4 sw 20-20 4500"
+    expect send("lee", "PLAN r4 fan 30-30 500 ups 1-2 38000") == "ERR too_late"
+    expect send("lee", "PLAN r4 fan 30-30 500 fan 32-32 500") == "ERR duplicate_item"
+    expect send("ann", "ACCEPT r4 sw") == "OK"
+    expect send("ann", "MOUNTED r4 sw") == "OK"
+    expect send("lee", "RACK r4") == "OK 1\nsw 20-20 4500 mounted ann"
+  })
+}
+
 test "one line can fill a rack, which then takes no more" {
   with_server(() => {
     items = List.filled_by(200, i => "{i.zero_pad(64)} 1000-1000 10000000").join(" ")
@@ -508,6 +520,23 @@ test "a lapsed offer goes to the next handheld in line, and can no longer be acc
   })
 }
 
+test "a job whose offer lapsed on a full disk goes out again, and its reports can be repeated" {
+  with_server(() => {
+    expect send("lee", "PLAN r2 kvm 14-14 26000") == "OK"
+    expect send("bob", "NEXT 0") == "OFFER r2 kvm 14-14 26000"
+    set_disk_fault(:full)
+    wait(31s)
+    set_disk_fault(:ok)
+
+    expect send("bob", "NEXT 0") == "OFFER r2 kvm 14-14 26000"
+    expect send("bob", "MOUNTED r2 kvm") == "ERR not_accepted"
+    for _ in 0..2 { expect send("bob", "ACCEPT r2 kvm") == "OK" }
+    expect send("lee", "REMOVE r2 kvm") == "ERR in_progress"
+    for _ in 0..2 { expect send("bob", "MOUNTED r2 kvm") == "OK" }
+    expect send("bob", "RETURN r2 kvm") == "ERR not_yours"
+  })
+}
+
 test "a lapsed offer keeps its place in line, and asking again doesn't extend it" {
   with_server(() => {
     expect send("lee", "PLAN r1 a 1-1 5 b 9-9 5") == "OK"
@@ -618,6 +647,19 @@ test "a lead can recall an abandoned job, which goes to the next handheld in lin
   })
 }
 
+test "a recall has to name the holder, and a repeat leaves the next offer alone" {
+  with_server(() => {
+    expect send("lee", "PLAN r3 nas 1-2 9000") == "OK"
+    expect send("ann", "NEXT\nACCEPT r3 nas") == "OFFER r3 nas 1-2 9000\nOK"
+
+    expect send("lee", "RECALL r3 nas bob") == "ERR not_theirs"
+    expect send("lee", "RECALL r3 nas ann") == "OK"
+    expect send("bob", "NEXT 0") == "OFFER r3 nas 1-2 9000"
+    expect send("ann", "MOUNTED r3 nas") == "ERR not_yours"
+    expect send("lee", "RECALL r3 nas ann") == "ERR not_theirs"
+  })
+}
+
 test "a recall that's late or repeated leaves the job with its next holder" {
   with_server(() => {
     expect send("lee", "PLAN r1 a 1-1 5") == "OK"
@@ -646,6 +688,22 @@ test "a lead can remove an item that nobody holds, which frees those above it" {
     expect send("ann", "ACCEPT r1 switch\nMOUNTED r1 switch") == "OK\nOK"
     expect send("lee", "REMOVE r1 switch") == "OK"
     expect send("lee", "RACK r1") == "ERR no_such_rack"
+  })
+}
+
+test "a repeated REMOVE takes another lead's newer item of that name" {
+  with_server(() => {
+    connect(["lou"])
+    expect send("lee", "PLAN r2 srv 1-2 26000 fw 10-12 27000 kvm 14-14 26000") == "OK"
+    expect send("lee", "PARK r2 srv not-delivered") == "OK"
+    expect send("ann", "NEXT\nACCEPT r2 fw\nMOUNTED r2 fw") == "OFFER r2 fw 10-12 27000\nOK\nOK"
+    expect send("bob", "NEXT\nACCEPT r2 kvm\nMOUNTED r2 kvm") == "OFFER r2 kvm 14-14 26000\nOK\nOK"
+
+    expect send("lee", "REMOVE r2 srv") == "OK"
+    expect send("lou", "PLAN r2 srv 1-2 28000") == "OK"
+    expect send("lee", "REMOVE r2 srv") == "OK"
+    expect send("lee", "REMOVE r2 srv") == "ERR no_such_item"
+    expect send("lou", "RACK r2") == "OK 2\nfw 10-12 27000 mounted ann\nkvm 14-14 26000 mounted bob"
   })
 }
 
@@ -736,6 +794,19 @@ test "a correction can't make two jobs in progress overlap or touch" {
   })
 }
 
+test "an offer can grow until one free unit is left" {
+  with_server(() => {
+    expect send("lee", "PLAN r3 nas 1-2 9000") == "OK"
+    expect send("bob", "NEXT 0") == "OFFER r3 nas 1-2 9000"
+
+    expect send("lee", "PLAN r3 pdu 5-5 9000") == "OK"
+    expect send("ann", "NEXT 0") == "OFFER r3 pdu 5-5 9000"
+    expect send("lee", "CORRECT r3 nas 1-4 9000") == "ERR too_close"
+    expect send("lee", "CORRECT r3 nas 1-4 9500") == "ERR too_late"
+    expect send("lee", "CORRECT r3 nas 1-3 9000") == "OK"
+  })
+}
+
 test "a correction can't free the units beside a technician who is at work" {
   with_server(() => {
     expect send("lee", "PLAN r a 10-11 9000 b 12-13 9000") == "OK"
@@ -758,6 +829,22 @@ test "a job in progress can be moved as README.md says, and goes to nobody meanw
     if is_accepted { expect send("lee", "RECALL r1 a ann") == "OK" }
     expect send("lee", "CORRECT r1 a 20-21 5\nRESUME r1") == "OK\nOK"
     expect receive("bob") == "OFFER r1 a 20-21 5"
+  })
+}
+
+test "an offer that's moved under a pause can only be accepted once it's offered again" {
+  with_server(() => {
+    expect send("lee", "PLAN r3 nas 1-3 9000 pdu 5-5 9000") == "OK"
+    expect send("bob", "NEXT 0") == "OFFER r3 nas 1-3 9000"
+    expect send("ann", "NEXT 0") == "OFFER r3 pdu 5-5 9000"
+
+    expect send("lee", "PAUSE r3 moving") == "OK"
+    expect send("lee", "CORRECT r3 pdu 8-8 9000") == "OK"
+    expect send("lee", "RESUME r3") == "OK"
+    expect send("ann", "ACCEPT r3 pdu") == "ERR not_yours"
+    expect send("bob", "NEXT 0") == "OFFER r3 nas 1-3 9000"
+    expect send("ann", "NEXT 0") == "OFFER r3 pdu 8-8 9000"
+    expect send("ann", "ACCEPT r3 pdu") == "OK"
   })
 }
 
@@ -968,6 +1055,22 @@ test "an empty rack is kept for as long as it's paused" {
     expect send("lee", "PAUSE r1 lunch\nRESUME r1") == "OK\nOK"
     expect send("lee", each("RACK r1", "RESUME r1", "PAUSE r1 lunch")) == "ERR no_such_rack"
     expect send("lee", "PLAN r1 a 1-1 5\nNEXT") == "OK\nOFFER r1 a 1-1 5"
+  })
+}
+
+test "an empty rack is forgotten with the last of its pauses" {
+  with_server(() => {
+    connect(["lou"])
+    expect send("lee", "PLAN r4 sw 20-20 4500") == "OK"
+    expect send("ann", "NEXT\nACCEPT r4 sw\nMOUNTED r4 sw") == "OFFER r4 sw 20-20 4500\nOK\nOK"
+
+    expect send("lee", "PAUSE r4 power") == "OK"
+    expect send("lou", "PAUSE r4 cabling") == "OK"
+    expect send("lee", "REMOVE r4 sw") == "OK"
+    expect send("lee", "RESUME r4") == "OK"
+    expect send("bob", "STOPS") == "OK 1\npaused r4 lou cabling 0"
+    expect send("lee", "RESUME r4 lou") == "OK"
+    expect send("lou", "RESUME r4") == "ERR no_such_rack"
   })
 }
 
