@@ -362,6 +362,17 @@ test "a long line is served in order, and without delay" {
   })
 }
 
+test "a newcomer at the back of a long queue gets a job that was being saved as it asked" {
+  with_large_crew(40, names => {
+    for name in names[1..] { expect send(name, "NEXT", 10ms) == "" }
+    items = List.filled_by(names.size, i => "i{i} {2 * i + 1}-{2 * i + 1} 5")
+
+    set_disk_fault(:slow(600ms))
+    expect send("lee", "PLAN r {items.join(" ")}", 100ms) == ""
+    expect send("t0", "NEXT 0", 10s) == "OFFER r {items[39]}"
+  })
+}
+
 test "a newcomer who won't wait still gets a job that those ahead leave over" {
   with_server(() => {
     for name in ["bob", "ann"] { expect send(name, "NEXT", 100ms) == "" }
@@ -627,6 +638,19 @@ test "on a full disk, a lead can see who's at work, and a lapsed job is waiting"
     // A handheld that was already waiting has kept its place.
     set_disk_fault(:ok)
     expect receive("cy", 1s) == "OFFER r b 9-9 5"
+  })
+}
+
+test "on a full disk, a lapsed offer gets NEXT refused even at the back of a long queue" {
+  with_large_crew(40, names => {
+    expect send("lee", "PLAN r a 1-1 5\nNEXT") == "OK\nOFFER r a 1-1 5"
+    for name in names[1..] { expect send(name, "NEXT", 10ms) == "" }
+
+    set_disk_fault(:full)
+    move_clock(1h)
+    expect send("t0", "NEXT 0") == "ERR not_saved"
+    set_disk_fault(:ok)
+    expect receive("t1", 1s) == "OFFER r a 1-1 5"
   })
 }
 
