@@ -5,9 +5,9 @@ import tasks
 import server/listener
 import server/saved_state
 import ./crew { Crew }
-import ./dispatch { Dispatcher }
 import ./line { Handhelds }
 import ./rack { Rack }
+import ./records { Records }
 import ./state { database, State }
 import ./talk
 
@@ -27,13 +27,13 @@ claim never uses Rack.resume except [State.resume]
 
 // A change ends all lapsed offers before a job is handed out. It ends some before a job is reported
 // on, parked or corrected, and `respond` claims that those are the ones in that job's rack.
-claim before State.assign(_, _, _, _) inside Dispatcher.save {
-  State.end_all_lapsed_offers returned true
+claim before State.assign(_, _, _, _) inside Records.save {
+  State.end_all_lapsed_offers returned :all_ended
 }
 
-claim before State.report(_, _, _, _, _) inside Dispatcher.save { State.end_lapsed_offers called }
-claim before State.park(_, _, _, _, _) inside Dispatcher.save { State.end_lapsed_offers called }
-claim before State.correct(_, _, _) inside Dispatcher.save { State.end_lapsed_offers called }
+claim before State.report(_, _, _, _, _) inside Records.save { State.end_lapsed_offers called }
+claim before State.park(_, _, _, _, _) inside Records.save { State.end_lapsed_offers called }
+claim before State.correct(_, _, _) inside Records.save { State.end_lapsed_offers called }
 
 type AcceptTime = Duration where 1s <= it <= 24h, "has to be from 1s to 24h"
 
@@ -45,15 +45,15 @@ data Options is cli.Cli {
 }
 
 fn serve(options: Options, roster: Crew) {
-  dispatcher = Dispatcher { accept_within: options.accept_within }
+  records = Records { accept_within: options.accept_within }
   has_listened = listener.serve(
     options.listen.host,
     options.listen.port,
     talk.options,
     port => Console.line("listening on {options.listen.line_with_port(port)}"),
-    connection => talk.handle_connection(edit connection, roster, dispatcher),
+    connection => talk.handle_connection(edit connection, roster, records),
     talk.send_goodbye,
-    background: () => dispatcher.sweep_offers(),
+    background: () => records.sweep_lapses(),
   )
   if not has_listened { tasks.quit(1) }
 }

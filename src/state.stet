@@ -450,9 +450,11 @@ pub fn State.end_lapsed_offers(edit self, names: Batch, window: OfferWindow) {
   }
 }
 
-// Returns false, and changes nothing, if there may be too many for one change.
-pub fn State.end_all_lapsed_offers(edit self, window: OfferWindow) -> Bool {
-  claim if result {
+pub type Lapses = all_ended | backlog(Batch)
+
+// If there may be too many for one change, this changes nothing, and returns the first batch.
+pub fn State.end_all_lapsed_offers(edit self, window: OfferWindow) -> Lapses {
+  claim if result is :all_ended {
     every name: Name {
       only_lapsed_offers_ended((old self).jobs_in(name), @jobs_in(name), window)
     }
@@ -464,9 +466,9 @@ pub fn State.end_all_lapsed_offers(edit self, window: OfferWindow) -> Bool {
   claim if (old self).is_valid() { @is_valid() }
 
   names = @racks_with_lapsed_offers(window)
-  if names.size == batch_size { return false }
+  if names.size == batch_size { return :backlog(names) }
   @end_lapsed_offers(names, window)
-  true
+  :all_ended
 }
 
 // ## The claims' terms

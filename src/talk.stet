@@ -4,9 +4,10 @@ import net
 import server/listener
 import server/saved_state
 import ./crew { Crew, Member }
-import ./dispatch { Dispatcher }
+import ./dispatch
 import ./job { Stop }
 import ./protocol { Request }
+import ./records { Records }
 import ./refusal { Refusal }
 import ./state { State }
 
@@ -20,7 +21,7 @@ pub const options: listener.Options = listener.Options {
   memory_per_connection: 64 << 10,
 }
 
-pub fn handle_connection(edit connection: listener.Connection, crew: Crew, dispatcher: Dispatcher) {
+pub fn handle_connection(edit connection: listener.Connection, crew: Crew, records: Records) {
   hello = read_request(edit connection)
   member = crew.sign_in(connection.socket, protocol.parse_hello(hello)) catch reason {
     return connection.send("ERR {reason.name}\n")
@@ -30,7 +31,7 @@ pub fn handle_connection(edit connection: listener.Connection, crew: Crew, dispa
   connection.idle_timeout = member_idle_timeout
   loop {
     line = read_request(edit connection)
-    reply = respond(edit connection, dispatcher, member, protocol.parse(line)) catch e {
+    reply = respond(edit connection, records, member, protocol.parse(line)) catch e {
       match e {
         // The client may be speaking another protocol, so its later lines mustn't run as commands.
         Refusal(:unknown_command) => return connection.send("ERR unknown_command\n")
@@ -54,7 +55,7 @@ fn read_request(edit connection: listener.Connection) -> List<u8> {
 
 fn respond(
   edit connection: listener.Connection,
-  dispatcher: Dispatcher,
+  records: Records,
   member: Member,
   request: Request,
 ) -> Text {
@@ -110,7 +111,7 @@ fn respond(
     saved_state.Database.change returned _ and saved_state.Database.change never failed
   }
 
-  claim if succeeds { Dispatcher.save never failed }
+  claim if succeeds { Records.save never failed }
 
   claim if succeeds and request is :plan(_, _) { State.plan returned _ }
   claim if succeeds and request is :correct(_, _) { State.correct returned _ }
@@ -125,26 +126,35 @@ fn respond(
   if request.needs_lead() and not member.is_lead { fail Refusal.leads_only }
 
   match request {
-    :plan(rack, items) => dispatcher.change(rack, state => state.plan(rack, items))
-    :correct(rack, item) => dispatcher.change(rack, state => state.correct(rack, item))
-    :remove(rack, item) => dispatcher.change(rack, state => state.remove(rack, item))
+    :plan(rack, items) => records.end_rack_lapses_then(rack, state => state.plan(rack, items))
+    :correct(rack, item) => records.end_rack_lapses_then(rack, state => state.correct(rack, item))
+    :remove(rack, item) => records.end_rack_lapses_then(rack, state => state.remove(rack, item))
     :recall(rack, item, holder) =>
-      dispatcher.change(rack, state => state.recall(rack, item, holder))
-    :list(rack) =>
-      return protocol.format_listing(dispatcher.read((state, window) => state.jobs(rack, window)))
-    :next(timeout) =>
-      return protocol.format_assignment(dispatcher.next_job(edit connection, member.name, timeout))
+      records.end_rack_lapses_then(rack, state => state.recall(rack, item, holder))
     :report(rack, item, report) =>
-      dispatcher.change(rack, state => state.report(rack, item, member.name, report))
+      records.end_rack_lapses_then(rack, state => state.report(rack, item, member.name, report))
     :park(rack, item, reason) =>
-      dispatcher.change(rack, state => state.park(rack, item, member, reason))
-    :unpark(rack, item) => dispatcher.change(rack, state => state.unpark(rack, item, member))
-    :pause(rack, reason) =>
-      dispatcher.change(rack, state => state.pause(rack, Stop { who: member.name, reason }))
+      records.end_rack_lapses_then(rack, state => state.park(rack, item, member, reason))
+    :unpark(rack, item) =>
+      records.end_rack_lapses_then(rack, state => state.unpark(rack, item, member))
+    :pause(rack, reason) => {
+      stop = Stop { who: member.name, reason }
+      records.end_rack_lapses_then(rack, state => state.pause(rack, stop))
+    }
     :resume(rack, lead) =>
-      dispatcher.change(rack, state => state.resume(rack, lead else member.name))
-    :stops =>
-      return protocol.format_holdups(dispatcher.read((state, window) => state.holdups(window)))
+      records.end_rack_lapses_then(rack, state => state.resume(rack, lead else member.name))
+    :next(timeout) => {
+      assignment = dispatch.next_job(edit connection, records, member.name, timeout)
+      return protocol.format_assignment(assignment)
+    }
+    :list(rack) => {
+      jobs = records.read_ending_no_lapses((state, window) => state.jobs(rack, window))
+      return protocol.format_listing(jobs)
+    }
+    :stops => {
+      holdups = records.read_ending_no_lapses((state, window) => state.holdups(window))
+      return protocol.format_holdups(holdups)
+    }
   }
 
   "OK"
