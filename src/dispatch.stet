@@ -1,9 +1,9 @@
-// Gives each handheld in line its turn at a job.
+// Gives each handheld in the queue its turn at a job.
 import error
 import server/listener
 import server/waiters
 import ./gear { Name }
-import ./line { Handhelds, Ticket }
+import ./handheld_queue { Handhelds, Ticket }
 import ./records { Records }
 import ./state { Assignment, database, State }
 
@@ -12,15 +12,15 @@ const overtime = 50ms
 // `wait_in_queue` can't pass on a failure, so a turn's failure comes out as its result.
 type Turn = assigned(Assignment) | failed(error.Error)
 
-// Returns the job that the technician holds, or else waits in line for one. Returns none if the
-// time runs out or the server is stopping.
+// Returns the job that the technician holds, or else waits in the queue for one. Returns none if
+// the time runs out or the server is stopping.
 pub fn next_job(
   edit connection: listener.Connection,
   records: Records,
   technician: Name,
   timeout: Duration,
 ) -> Assignment? {
-  // A handheld that isn't reading its replies mustn't hold up the line while they're sent.
+  // A handheld that isn't reading its replies mustn't hold up the queue while they're sent.
   connection.flush()
 
   // This comes before any wait for the disk, in which a later handheld could pass.
@@ -31,10 +31,10 @@ pub fn next_job(
   loop {
     turn = waiters.wait_in_queue(
       edit connection,
-      [line.key_of(ticket.number)],
+      [handheld_queue.waiter_key(ticket.number)],
       time,
       waiters.WaitOptions { serve_half_closed: timeout == 0s },
-      query => Handhelds.answer(query, has_turn(technician, ticket)),
+      query => Handhelds.answer_waiter(query, has_turn(technician, ticket)),
       _ => take_turn(records, technician, ticket),
     )
     match turn {
@@ -51,7 +51,7 @@ pub fn next_job(
 fn has_turn(technician: Name, ticket: Ticket) -> Bool {
   state = database.state()
   state.holds_job(technician)
-    or (state.has_available_job() and Handhelds.ahead_of(ticket.number) is not none)
+    or (state.has_available_job() and Handhelds.position_of(ticket.number) is :at_front(_))
 }
 
 fn take_turn(records: Records, technician: Name, ticket: Ticket) -> Turn? {
@@ -65,8 +65,8 @@ fn try_for_job(records: Records, technician: Name, ticket: Ticket) -> Assignment
   claim before State.held_by(_, name) { name == technician }
   claim before State.assign(_, name, others, _) {
     name == technician
-      and any Handhelds.ahead_of(number) returned listed {
-        number == ticket.number and listed is some(names) and names == others
+      and any Handhelds.position_of(number) returned position {
+        number == ticket.number and position is :at_front(names) and names == others
       }
   }
 
@@ -76,9 +76,9 @@ fn try_for_job(records: Records, technician: Name, ticket: Ticket) -> Assignment
     if held is not none { return held }
   }
 
-  ahead = Handhelds.ahead_of(ticket.number) else {
-    // It isn't at the front, so it gets no job yet. Whether one may be left over for it depends on
-    // the lapsed offers, and on the changes that are being saved.
+  :at_front(ahead) = Handhelds.position_of(ticket.number) else {
+    // It can't have a job yet. But whether one may be left over for it depends on the lapsed offers
+    // and on the changes that are being saved, so it still has to wait for those.
     records.end_all_lapses()
     return none
   }

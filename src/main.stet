@@ -5,7 +5,7 @@ import tasks
 import server/listener
 import server/saved_state
 import ./crew { Crew }
-import ./line { Handhelds }
+import ./handheld_queue { Handhelds }
 import ./rack { Rack }
 import ./records { Records }
 import ./state { database, State }
@@ -62,7 +62,7 @@ fn main() {
   system.private_file_modes()  // so that this machine's other users can't read what it saves
   options = cli.read<Options>("mounting-queue")
   roster = crew.from_env(options.lead)
-  with saved_state.Store = database.open(), Handhelds = line.Line.new() {
+  with saved_state.Store = database.open(), Handhelds = handheld_queue.HandheldQueue.new() {
     database.upkeep().run(() => serve(options, roster))
   }
 }

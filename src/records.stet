@@ -6,7 +6,7 @@ import server/rules
 import server/saved_state
 import ./gear { Name }
 import ./job { OfferWindow }
-import ./line { Handhelds }
+import ./handheld_queue { Handhelds }
 import ./state { Assignment, Batch, database, State }
 
 const sweep_interval = 250ms
