@@ -1,16 +1,18 @@
-// Gives each handheld in the queue its turn at a job.
+// Answers a NEXT, by keeping its handheld in the queue until it has had its turn at a job.
 import error
 import server/listener
 import server/waiters
 import ./gear { Name }
-import ./handheld_queue { Handhelds, Ticket }
+import ./handheld_queue { Handhelds, Ticket, waiter_key }
 import ./records { Records }
 import ./state { Assignment, database, State }
 
-const overtime = 50ms
+// Once its time is up, a handheld checks this often whether a job may still be left over for it.
+// Nothing wakes it when those ahead have taken the last one.
+const leftover_check_interval = 50ms
 
-// `wait_in_queue` can't pass on a failure, so a turn's failure comes out as its result.
-type Turn = assigned(Assignment) | failed(error.Error)
+// A handheld that has asked for a job. It leaves the queue when this is dropped.
+type Asker { technician: Name, ticket: Ticket, records: Records, options: waiters.WaitOptions }
 
 // Returns the job that the technician holds, or else waits in the queue for one. Returns none if
 // the time runs out or the server is stopping.
@@ -25,63 +27,88 @@ pub fn next_job(
 
   // This comes before any wait for the disk, in which a later handheld could pass.
   ticket = Handhelds.join(technician)
-  if try_for_job(records, technician, ticket) is some(assignment) { return assignment }
+  options = waiters.WaitOptions { serve_half_closed: timeout == 0s }
+  asker = Asker { technician, ticket, records, options }
 
-  var time = timeout
-  loop {
-    turn = waiters.wait_in_queue(
-      edit connection,
-      [handheld_queue.waiter_key(ticket.number)],
-      time,
-      waiters.WaitOptions { serve_half_closed: timeout == 0s },
-      query => Handhelds.answer_waiter(query, has_turn(technician, ticket)),
-      _ => take_turn(records, technician, ticket),
-    )
-    match turn {
-      some(:assigned(assignment)) => return assignment
-      some(:failed(failure)) => fail failure
-      // Its time is up, but those ahead are still taking jobs, and may leave one over.
-      none if database.state().has_available_job() and not listener.is_stopping() => time = overtime
-      none => return none
-    }
-  }
-}
-
-// Whether the technician has a job to be told of, or may try for one that's available.
-fn has_turn(technician: Name, ticket: Ticket) -> Bool {
-  state = database.state()
-  state.holds_job(technician)
-    or (state.has_available_job() and Handhelds.position_of(ticket.number) is :at_front(_))
-}
-
-fn take_turn(records: Records, technician: Name, ticket: Ticket) -> Turn? {
-  assignment = try_for_job(records, technician, ticket) catch failure { return :failed(failure) }
-  :assigned(try assignment)
+  asker.try_for_job()
+    else asker.wait_for_job(edit connection, timeout)
+    else asker.wait_for_leftover(edit connection)
 }
 
 // Several handhelds may try at once, and in any order, since `assign` lets none of them pass
 // another.
-fn try_for_job(records: Records, technician: Name, ticket: Ticket) -> Assignment? {
-  claim before State.held_by(_, name) { name == technician }
-  claim before State.assign(_, name, others, _) {
-    name == technician
+fn Asker.try_for_job(self) -> Assignment? {
+  claim before State.held_by(_, technician) { technician == @technician }
+  claim before State.assign(_, technician, ahead, _) {
+    technician == @technician
       and any Handhelds.position_of(number) returned position {
-        number == ticket.number and position is :at_front(names) and names == others
+        number == @ticket.number and position is :at_front(listed) and listed == ahead
       }
   }
 
   // A holder is answered by a read, which works even if the disk is full.
-  if database.state().holds_job(technician) {
-    held = records.read_ending_no_lapses((state, window) => state.still_held_by(technician, window))
+  if database.state().holds_job(@technician) {
+    held =
+      @records.read_ending_no_lapses((state, window) => state.still_held_by(@technician, window))
     if held is not none { return held }
   }
 
-  :at_front(ahead) = Handhelds.position_of(ticket.number) else {
+  :at_front(ahead) = Handhelds.position_of(@ticket.number) else {
     // It can't have a job yet. But whether one may be left over for it depends on the lapsed offers
     // and on the changes that are being saved, so it still has to wait for those.
-    records.end_all_lapses()
+    @records.end_all_lapses()
     return none
   }
 
-  records.end_all_lapses_then_assign(technician, ahead)
+  @records.end_all_lapses_then_assign(@technician, ahead)
+}
+
+// `wait_in_queue` can't pass on a failure, so a turn's failure comes out as its result.
+type Turn = assigned(Assignment) | failed(error.Error)
+
+// Tries for a job at each of its turns, until it has one or `timeout` has passed.
+fn Asker.wait_for_job(
+  self,
+  edit connection: listener.Connection,
+  timeout: Duration,
+) -> Assignment? {
+  claim if succeeds { Records.save never failed }
+
+  turn = try waiters.wait_in_queue(
+    edit connection,
+    [waiter_key(@ticket.number)],
+    timeout,
+    @options,
+    query => Handhelds.answer_waiter(query, @has_turn()),
+    _ => @take_turn(),
+  )
+  match take turn {
+    :assigned(assignment) => assignment
+    :failed(failure) => fail failure
+  }
+}
+
+// Whether the technician has a job to be told of, or may try for one that's available.
+fn Asker.has_turn(self) -> Bool {
+  state = database.state()
+  state.holds_job(@technician)
+    or (state.has_available_job() and Handhelds.position_of(@ticket.number) is :at_front(_))
+}
+
+fn Asker.take_turn(self) -> Turn? {
+  assignment = @try_for_job() catch failure { return :failed(failure) }
+  assignment.map(job => Turn.assigned(job))
+}
+
+// A handheld whose time is up stays while there are jobs to offer, since those ahead of it may not
+// take them all.
+fn Asker.wait_for_leftover(self, edit connection: listener.Connection) -> Assignment? {
+  claim if succeeds { Records.save never failed }
+
+  while database.state().has_available_job() and not listener.is_stopping() {
+    assignment = @wait_for_job(edit connection, leftover_check_interval)
+    if assignment is not none { return assignment }
+  }
+
+  none
 }

@@ -46,6 +46,8 @@ type Attempt = done(Assignment?) | backlog(Batch)
 // Saves what `State.assign` does. A lapsed offer in any rack may be for the job that's first in
 // line, so the change that makes an offer has to find none left.
 pub fn Records.end_all_lapses_then_assign(self, technician: Name, ahead: [Name]) -> Assignment? {
+  claim if succeeds { Records.save never failed }
+
   loop {
     attempt = @save((state, window) => match state.end_all_lapsed_offers(window) {
       :all_ended => Attempt.done(state.assign(technician, ahead, window.now))
@@ -61,6 +63,8 @@ pub fn Records.end_all_lapses_then_assign(self, technician: Name, ahead: [Name])
 
 // Even if there are none, this returns only once the changes ahead of it have been saved.
 pub fn Records.end_all_lapses(self) {
+  claim if succeeds { Records.save never failed }
+
   while @save((state, window) => state.end_all_lapsed_offers(window)) is :backlog(racks) {
     @end_batch_of_lapses(racks)
   }
