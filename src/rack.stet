@@ -180,8 +180,14 @@ pub fn Rack.end_lapsed_offers(edit self, window: OfferWindow) {
     if is_lapsed(job, window) { is_safe_to_offer(@jobs, @jobs[i]) }
   }
 
-  @jobs =
-    @jobs.map(job => if job.has_lapsed(window) { Job { ..job, status: :waiting } } else { job })
+  end_offers(edit @jobs, job => job.has_lapsed(window))
+}
+
+// Each offer that `should_end` picks is waiting again, in its place.
+fn end_offers(edit jobs: [Job], should_end: fn(Job) -> Bool) {
+  for edit job in jobs {
+    if job.status is :offered(_, _) and should_end(job) { job.status = :waiting }
+  }
 }
 
 // Takes a job away from `holder`, and puts it back in line. A recall names the holder because the
@@ -243,12 +249,7 @@ pub fn Rack.remove(edit self, at: Size) {
 pub fn Rack.pause(edit self, stop: Stop) {
   claim only_pause_set(old @pauses, @pauses, stop) and only_offers_ended(old @jobs, @jobs)
 
-  @jobs = @jobs.map(job => if job.status is :offered(_, _) {
-    Job { ..job, status: :waiting }
-  } else {
-    job
-  })
-
+  end_offers(edit @jobs, _ => true)
   @pauses.retain(pause => pause.who != stop.who)
   @pauses.push(stop)
 }
