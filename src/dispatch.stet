@@ -38,7 +38,8 @@ pub fn next_job(
 // Several handhelds may try at once, and in any order, since `assign` lets none of them pass
 // another.
 fn Asker.try_for_job(self) -> Assignment? {
-  claim before State.held_by(_, technician) { technician == @technician }
+  claim before State.held_job_as_of(_, technician, _) { technician == @technician }
+  claim before State.recorded_job_of(_, technician) { technician == @technician }
   claim before State.assign(_, technician, ahead, _) {
     technician == @technician
       and any Handhelds.position_of(number) returned position {
@@ -47,9 +48,9 @@ fn Asker.try_for_job(self) -> Assignment? {
   }
 
   // A holder is answered by a read, which works even if the disk is full.
-  if database.state().holds_job(@technician) {
+  if database.state().has_recorded_job(@technician) {
     held =
-      @records.read_ending_no_lapses((state, window) => state.still_held_by(@technician, window))
+      @records.read_ending_no_lapses((state, window) => state.held_job_as_of(@technician, window))
     if held is not none { return held }
   }
 
@@ -91,7 +92,7 @@ fn Asker.wait_for_job(
 // Whether the technician has a job to be told of, or may try for one that's available.
 fn Asker.has_turn(self) -> Bool {
   state = database.state()
-  state.holds_job(@technician)
+  state.has_recorded_job(@technician)
     or (state.has_available_job() and Handhelds.position_of(@ticket.number) is :at_front(_))
 }
 

@@ -42,10 +42,6 @@ pub fn Job.has_lapsed(self, window: OfferWindow) -> Bool {
   @status is :offered(_, at) and not (window.cutoff < at <= window.now)
 }
 
-pub fn Job.is_waiting(self, window: OfferWindow) -> Bool {
-  @status is :waiting or @has_lapsed(window)
-}
-
 // Whether this job keeps another in its rack from being handed out for now.
 pub fn Job.blocks(self, other: Job) -> Bool {
   (@status is not :mounted(_) and @item.must_precede(other.item))

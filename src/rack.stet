@@ -149,6 +149,10 @@ pub fn Rack.position_of(self, item: Name) -> Size {
   @jobs.find_where(job => job.item.name == item) else fail Refusal.no_such_item
 }
 
+pub fn Rack.job_held_by(self, technician: Name) -> Job? {
+  @jobs.first_where(job => job.holder() == technician)
+}
+
 pub fn Rack.report(edit self, at: Size, technician: Name, report: Report) {
   require at < @jobs.size
   claim only_status_changed(old @jobs, @jobs, at)
@@ -172,6 +176,19 @@ pub fn Rack.report(edit self, at: Size, technician: Name, report: Report) {
 pub fn Rack.oldest_offer(self) -> Moment? { @jobs.filter_map(job => job.offered_at()).min() }
 
 pub fn Rack.newest_offer(self) -> Moment? { @jobs.filter_map(job => job.offered_at()).max() }
+
+pub fn Rack.has_lapsed_offer(self, window: OfferWindow) -> Bool {
+  @jobs.any(job => job.has_lapsed(window))
+}
+
+// This is how every read allows for lapses. `view` gets the rack that a change would get, once its
+// lapsed offers had been ended. It's only copied if it has any.
+pub fn Rack.view_as_of<T: Owned>(self, window: OfferWindow, view: fn(Rack) -> T) -> T {
+  if not @has_lapsed_offer(window) { return view(self) }
+  var rack = copy self
+  rack.end_lapsed_offers(window)
+  view(rack)
+}
 
 pub fn Rack.end_lapsed_offers(edit self, window: OfferWindow) {
   // Each lapsed offer is available again in the same place, and every other job is left alone.
@@ -269,16 +286,16 @@ pub fn Rack.has_holdup(self) -> Bool {
 }
 
 // Returns the pauses by their leads' names, and then the parked jobs in line order. `name` is this
-// rack's. A job whose offer has lapsed counts as waiting.
-pub fn Rack.holdups(self, name: Name, window: OfferWindow) -> List<Holdup> {
+// rack's.
+pub fn Rack.holdups(self, name: Name) -> List<Holdup> {
   var holdups = List<Holdup>()
   for pause in @pauses.sorted_by(pause => pause.who[..]) {
-    holdups.push(:paused(name, pause, @jobs.count(job => job.is_waiting(window))))
+    holdups.push(:paused(name, pause, @jobs.count(job => job.status is :waiting)))
   }
 
   for job in @jobs {
     :parked(stop) = job.status else continue
-    count = @jobs.count(other => other.is_waiting(window) and job.item.must_precede(other.item))
+    count = @jobs.count(other => other.status is :waiting and job.item.must_precede(other.item))
     holdups.push(:parked(name, job.item.name, stop, count))
   }
 

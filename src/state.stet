@@ -86,6 +86,10 @@ pub State is saved_state.Stored {
 
 pub const database = saved_state.Database<State>.new()
 
+// ## Reads
+// A job that's *recorded* as held may be an offer that has lapsed, and that no change has ended
+// yet. A read `as_of` a window takes such a job to be waiting.
+
 fn State.rack(self, name: Name) -> Rack {
   claim succeeds == @has_rack(name)
   claim if succeeds {
@@ -95,14 +99,12 @@ fn State.rack(self, name: Name) -> Rack {
   @racks.get(name) else fail Refusal.no_such_rack
 }
 
-// Returns the rack's jobs, with those whose offers have lapsed as waiting.
-pub fn State.jobs(self, name: Name, window: OfferWindow) -> List<Job> {
+pub fn State.jobs_as_of(self, name: Name, window: OfferWindow) -> List<Job> {
   claim succeeds == @has_rack(name)
   claim if succeeds { only_lapsed_offers_ended(@jobs_in(name), result, window) }
 
-  var rack = @rack(name)
-  rack.end_lapsed_offers(window)
-  rack.jobs
+  @racks.read(name, recorded => recorded.view_as_of(window, rack => rack.jobs))
+    else fail Refusal.no_such_rack
 }
 
 pub fn State.has_available_job(self) -> Bool {
@@ -131,13 +133,13 @@ fn State.first_available_rack(self) -> Name? {
   name
 }
 
-pub fn State.holds_job(self, technician: Name) -> Bool {
+pub fn State.has_recorded_job(self, technician: Name) -> Bool {
   claim result == not @is_free(technician)
 
   @racks.count_by(it => it.holder, technician) > 0
 }
 
-pub fn State.held_by(self, technician: Name) -> Assignment? {
+pub fn State.recorded_job_of(self, technician: Name) -> Assignment? {
   claim if result is some(held) {
     @jobs_in(held.rack).has(held.job) and is_held_by(held.job, technician)
   } else {
@@ -145,13 +147,11 @@ pub fn State.held_by(self, technician: Name) -> Assignment? {
   }
 
   (name, rack) = try @racks.find(it => it.holder, technician)
-  job = rack.jobs.first_where(job => job.holder() == technician)
-    else panic("the index lists this technician")
+  job = rack.job_held_by(technician) else panic("the index lists this technician")
   Assignment { rack: name, job }
 }
 
-// Like `held_by`, but an offer that has lapsed doesn't count, even if it hasn't been ended yet.
-pub fn State.still_held_by(self, technician: Name, window: OfferWindow) -> Assignment? {
+pub fn State.held_job_as_of(self, technician: Name, window: OfferWindow) -> Assignment? {
   claim if result is some(held) {
     @jobs_in(held.rack).has(held.job)
       and is_held_by(held.job, technician)
@@ -162,16 +162,20 @@ pub fn State.still_held_by(self, technician: Name, window: OfferWindow) -> Assig
     }
   }
 
-  held = try @held_by(technician)
-  if held.job.has_lapsed(window) { none } else { held }
+  (name, recorded) = try @racks.find(it => it.holder, technician)
+  job = try recorded.view_as_of(window, rack => rack.job_held_by(technician))
+  Assignment { rack: name, job }
 }
 
 // Returns every pause and parked job, in the order of the racks' names.
-pub fn State.holdups(self, window: OfferWindow) -> List<Holdup> {
+pub fn State.holdups_as_of(self, window: OfferWindow) -> List<Holdup> {
   @racks.all_with_key(it => it.has_holdup, true).keys().flat_map(name => {
-    @racks.read(name, rack => rack.holdups(name, window)) else panic("the index lists this rack")
+    @racks.read(name, recorded => recorded.view_as_of(window, rack => rack.holdups(name)))
+      else panic("the index lists this rack")
   })
 }
+
+// ## Commands
 
 // Adds the items to a rack, which may be new, and puts them at the end of the line in this order.
 pub fn State.plan(edit self, rack_name: Name, items: [Item]) {
@@ -243,8 +247,8 @@ pub fn State.assign(edit self, technician: Name, ahead: [Name], now: Moment) -> 
 
   claim if (old self).is_valid() { @is_valid() }
 
-  if @held_by(technician) is some(held) { return held }
-  if not ahead.all(other => @holds_job(other)) { return none }
+  if @recorded_job_of(technician) is some(held) { return held }
+  if not ahead.all(other => @has_recorded_job(other)) { return none }
 
   name = try @first_available_rack()
   var rack = @racks.get(name) else panic("the index lists this rack")
@@ -444,7 +448,7 @@ pub fn State.end_lapsed_offers(edit self, names: Batch, window: OfferWindow) {
     invariant @keeps_pauses(old self)
 
     // An update would save the rack even if it changed nothing.
-    if @racks.read(name, rack => rack.jobs.any(job => job.has_lapsed(window))) == true {
+    if @racks.read(name, rack => rack.has_lapsed_offer(window)) == true {
       _ = @racks.update(name, rack => rack.end_lapsed_offers(window))
     }
   }

@@ -98,7 +98,8 @@ fn respond(
     technician == member.name and request is :next(_)
   }
 
-  claim before State.held_by(_, technician) { technician == member.name }
+  claim before State.held_job_as_of(_, technician, _) { technician == member.name }
+  claim before State.recorded_job_of(_, technician) { technician == member.name }
 
   // A rack's lapsed offers are ended before a job there is reported on, parked or corrected.
   claim before State.report(_, rack, _, _, _) { State.end_lapsed_offers(names: [rack]) called }
@@ -148,11 +149,11 @@ fn respond(
       return protocol.format_assignment(assignment)
     }
     :list(rack) => {
-      jobs = records.read_ending_no_lapses((state, window) => state.jobs(rack, window))
+      jobs = records.read_ending_no_lapses((state, window) => state.jobs_as_of(rack, window))
       return protocol.format_listing(jobs)
     }
     :stops => {
-      holdups = records.read_ending_no_lapses((state, window) => state.holdups(window))
+      holdups = records.read_ending_no_lapses((state, window) => state.holdups_as_of(window))
       return protocol.format_holdups(holdups)
     }
   }
