@@ -5,6 +5,7 @@ import tasks
 import server/listener
 import server/saved_state
 import ./crew { Crew }
+import ./gear { Name }
 import ./handheld_queue { Handhelds }
 import ./rack { Rack }
 import ./records { Records }
@@ -25,15 +26,25 @@ claim never uses State.pause except [talk.respond]
 claim never uses State.resume except [talk.respond]
 claim never uses Rack.resume except [State.resume]
 
-// A change ends all lapsed offers before a job is handed out. It ends some before a job is reported
-// on, parked or corrected, and `respond` claims that those are the ones in that job's rack.
+// Before a command changes a rack, the same change ends that rack's lapsed offers.
+claim before State.plan(_, rack) inside Records.save { has_ended_lapses_in(rack) }
+claim before State.correct(_, rack) inside Records.save { has_ended_lapses_in(rack) }
+claim before State.remove(_, rack) inside Records.save { has_ended_lapses_in(rack) }
+claim before State.recall(_, rack) inside Records.save { has_ended_lapses_in(rack) }
+claim before State.report(_, rack) inside Records.save { has_ended_lapses_in(rack) }
+claim before State.park(_, rack) inside Records.save { has_ended_lapses_in(rack) }
+claim before State.unpark(_, rack) inside Records.save { has_ended_lapses_in(rack) }
+claim before State.pause(_, rack) inside Records.save { has_ended_lapses_in(rack) }
+claim before State.resume(_, rack) inside Records.save { has_ended_lapses_in(rack) }
+
+spec fn has_ended_lapses_in(rack: Name) -> Bool {
+  any State.end_lapsed_offers(_, racks, _) returned _ { racks.has(rack) }
+}
+
+// Before a job is handed out, the same change ends the lapsed offers of every rack.
 claim before State.assign(_, _, _, _) inside Records.save {
   State.end_all_lapsed_offers returned :all_ended
 }
-
-claim before State.report(_, _, _, _, _) inside Records.save { State.end_lapsed_offers called }
-claim before State.park(_, _, _, _, _) inside Records.save { State.end_lapsed_offers called }
-claim before State.correct(_, _, _) inside Records.save { State.end_lapsed_offers called }
 
 type AcceptTime = Duration where 1s <= it <= 24h, "has to be from 1s to 24h"
 

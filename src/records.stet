@@ -28,16 +28,16 @@ pub fn Records.read_ending_no_lapses<T: Copy + Owned, E: Copy + Owned>(
   }
 }
 
-// Saves a change to one rack. It never sees an offer there that has lapsed, however late the sweep
-// is.
+// Saves a change to one rack, which never sees a lapsed offer there, however late the sweep is.
+// `apply` is passed the rack's name, so that main.stet can claim that it changes that same rack.
 pub fn Records.end_rack_lapses_then<E: Copy + Owned>(
   self,
   rack: Name,
-  apply: pure fn(edit State) fails E uses nothing,
+  apply: pure fn(edit State, Name) fails E uses nothing,
 ) {
   @save((state, window) => {
     state.end_lapsed_offers([rack], window)
-    apply(edit state)
+    apply(edit state, rack)
   })
 }
 

@@ -101,11 +101,6 @@ fn respond(
   claim before State.held_job_as_of(_, technician, _) { technician == member.name }
   claim before State.recorded_job_of(_, technician) { technician == member.name }
 
-  // A rack's lapsed offers are ended before a job there is reported on, parked or corrected.
-  claim before State.report(_, rack, _, _, _) { State.end_lapsed_offers(names: [rack]) called }
-  claim before State.park(_, rack, _, _, _) { State.end_lapsed_offers(names: [rack]) called }
-  claim before State.correct(_, rack, _) { State.end_lapsed_offers(names: [rack]) called }
-
   // A request is only confirmed if its change was made, and the store has said that it's saved.
   // Only a read, which can't edit the state, gets by without that.
   claim if succeeds and request is not :list(_) | :stops | :next(_) {
@@ -127,23 +122,28 @@ fn respond(
   if request.needs_lead() and not member.is_lead { fail Refusal.leads_only }
 
   match request {
-    :plan(rack, items) => records.end_rack_lapses_then(rack, state => state.plan(rack, items))
-    :correct(rack, item) => records.end_rack_lapses_then(rack, state => state.correct(rack, item))
-    :remove(rack, item) => records.end_rack_lapses_then(rack, state => state.remove(rack, item))
+    :plan(rack, items) =>
+      records.end_rack_lapses_then(rack, (state, name) => state.plan(name, items))
+    :correct(rack, item) =>
+      records.end_rack_lapses_then(rack, (state, name) => state.correct(name, item))
+    :remove(rack, item) =>
+      records.end_rack_lapses_then(rack, (state, name) => state.remove(name, item))
     :recall(rack, item, holder) =>
-      records.end_rack_lapses_then(rack, state => state.recall(rack, item, holder))
-    :report(rack, item, report) =>
-      records.end_rack_lapses_then(rack, state => state.report(rack, item, member.name, report))
+      records.end_rack_lapses_then(rack, (state, name) => state.recall(name, item, holder))
+    :report(rack, item, report) => records.end_rack_lapses_then(
+      rack,
+      (state, name) => state.report(name, item, member.name, report),
+    )
     :park(rack, item, reason) =>
-      records.end_rack_lapses_then(rack, state => state.park(rack, item, member, reason))
+      records.end_rack_lapses_then(rack, (state, name) => state.park(name, item, member, reason))
     :unpark(rack, item) =>
-      records.end_rack_lapses_then(rack, state => state.unpark(rack, item, member))
+      records.end_rack_lapses_then(rack, (state, name) => state.unpark(name, item, member))
     :pause(rack, reason) => {
       stop = Stop { who: member.name, reason }
-      records.end_rack_lapses_then(rack, state => state.pause(rack, stop))
+      records.end_rack_lapses_then(rack, (state, name) => state.pause(name, stop))
     }
     :resume(rack, lead) =>
-      records.end_rack_lapses_then(rack, state => state.resume(rack, lead else member.name))
+      records.end_rack_lapses_then(rack, (state, name) => state.resume(name, lead else member.name))
     :next(timeout) => {
       assignment = dispatch.next_job(edit connection, records, member.name, timeout)
       return protocol.format_assignment(assignment)
