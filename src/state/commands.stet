@@ -36,10 +36,7 @@ pub fn State.correct(edit self, rack_name: Name, item: Item) {
     only_item_changed(before, @jobs_in(rack_name), at, item)
   }
 
-  claim @keeps_pauses(old self)
-  claim @differs_only_in(old self, rack_name) and @next_place == old @next_place
-  claim if fails { identical(self, old self) }
-  claim if (old self).is_valid() { @is_valid() }
+  claim @keeps_the_rest(old self, rack_name, fails) and @keeps_pauses(old self)
 
   @edit_job(rack_name, item.name, (rack, at) => rack.correct(at, item))
 }
@@ -91,8 +88,7 @@ pub fn State.report(edit self, rack_name: Name, item: Name, technician: Name, re
       and is_as_reported(@jobs_in(rack_name)[at], technician, report)
   }
 
-  claim if fails { identical(self, old self) }
-  claim if (old self).is_valid() { @is_valid() }
+  claim @keeps_the_rest(old self, rack_name, fails)
 
   @edit_job(rack_name, item, (rack, at) => rack.report(at, technician, report))
 }
@@ -109,8 +105,7 @@ pub fn State.recall(edit self, rack_name: Name, item: Name, holder: Name) {
     if technician != holder { @is_free(technician) == (old self).is_free(technician) }
   }
 
-  claim if fails { identical(self, old self) }
-  claim if (old self).is_valid() { @is_valid() }
+  claim @keeps_the_rest(old self, rack_name, fails)
 
   @edit_job(rack_name, item, (rack, at) => rack.recall(at, holder))
 }
@@ -123,8 +118,7 @@ pub fn State.park(edit self, rack_name: Name, item: Name, member: Member, reason
       and is_parked_as(@jobs_in(rack_name)[at], member.name, reason)
   }
 
-  claim if fails { identical(self, old self) }
-  claim if (old self).is_valid() { @is_valid() }
+  claim @keeps_the_rest(old self, rack_name, fails)
 
   @edit_job(rack_name, item, (rack, at) => rack.park(at, member, reason))
 }
@@ -136,8 +130,7 @@ pub fn State.unpark(edit self, rack_name: Name, item: Name, member: Member) {
     @only_status_changed(old self, rack_name, at) and @jobs_in(rack_name)[at].status is :waiting
   }
 
-  claim if fails { identical(self, old self) }
-  claim if (old self).is_valid() { @is_valid() }
+  claim @keeps_the_rest(old self, rack_name, fails)
 
   @edit_job(rack_name, item, (rack, at) => rack.unpark(at, member))
 }
@@ -150,10 +143,7 @@ pub fn State.remove(edit self, rack_name: Name, item: Name) {
   }
 
   claim if succeeds { @is_kept_just_if_in_use(rack_name) }
-  claim @keeps_pauses(old self)
-  claim @differs_only_in(old self, rack_name) and @next_place == old @next_place
-  claim if fails { identical(self, old self) }
-  claim if (old self).is_valid() { @is_valid() }
+  claim @keeps_the_rest(old self, rack_name, fails) and @keeps_pauses(old self)
 
   @edit_job(rack_name, item, (rack, at) => rack.remove(at))
 }
@@ -165,9 +155,7 @@ pub fn State.pause(edit self, rack_name: Name, stop: Stop) {
       and only_offers_ended((old self).jobs_in(rack_name), @jobs_in(rack_name))
   }
 
-  claim @differs_only_in(old self, rack_name) and @next_place == old @next_place
-  claim if fails { identical(self, old self) }
-  claim if (old self).is_valid() { @is_valid() }
+  claim @keeps_the_rest(old self, rack_name, fails)
 
   @edit_rack(rack_name, rack => rack.pause(stop))
 }
@@ -178,9 +166,7 @@ pub fn State.resume(edit self, rack_name: Name, lead: Name) {
   claim only_pause_ended((old self).pauses_in(rack_name), @pauses_in(rack_name), lead)
   claim @jobs_in(rack_name) == (old self).jobs_in(rack_name)
   claim if succeeds { @is_kept_just_if_in_use(rack_name) }
-  claim @differs_only_in(old self, rack_name) and @next_place == old @next_place
-  claim if fails { identical(self, old self) }
-  claim if (old self).is_valid() { @is_valid() }
+  claim @keeps_the_rest(old self, rack_name, fails)
 
   @edit_rack(rack_name, rack => rack.resume(lead))
 }

@@ -12,13 +12,7 @@ spec fn State.pauses_in(self, rack_name: Name) -> [Stop] {
 
 spec fn State.has_rack(self, rack_name: Name) -> Bool { @racks.row(rack_name) is not none }
 
-spec fn State.is_kept_just_if_in_use(self, rack_name: Name) -> Bool {
-  @has_rack(rack_name) == (@jobs_in(rack_name).size > 0 or @pauses_in(rack_name).size > 0)
-}
-
-spec fn State.may_offer(self, rack_name: Name, job: Job) -> Bool {
-  @pauses_in(rack_name).is_empty() and is_safe_to_offer(@jobs_in(rack_name), job)
-}
+// ## The rules for every change
 
 spec fn State.is_valid(self) -> Bool {
   @has_distinct_names() and @is_one_line() and @has_one_job_each()
@@ -144,6 +138,16 @@ spec fn State.keeps_held_units(self, before: State) -> Bool {
   }
 }
 
+// ## What one read or command does
+
+spec fn State.is_kept_just_if_in_use(self, rack_name: Name) -> Bool {
+  @has_rack(rack_name) == (@jobs_in(rack_name).size > 0 or @pauses_in(rack_name).size > 0)
+}
+
+spec fn State.may_offer(self, rack_name: Name, job: Job) -> Bool {
+  @pauses_in(rack_name).is_empty() and is_safe_to_offer(@jobs_in(rack_name), job)
+}
+
 spec fn State.is_free(self, technician: Name) -> Bool {
   every rack: Name {
     every job in @jobs_in(rack) { not is_held_by(job, technician) }
@@ -176,6 +180,15 @@ spec fn State.differs_only_in(self, before: State, rack_name: Name) -> Bool {
 
 spec fn State.keeps_pauses(self, before: State) -> Bool {
   every rack: Name { @pauses_in(rack) == before.pauses_in(rack) }
+}
+
+// What a command on one rack leaves as it was: every other rack, the end of the line and the
+// state's validity. If it's refused, that's everything.
+spec fn State.keeps_the_rest(self, before: State, rack_name: Name, is_refused: Bool) -> Bool {
+  @differs_only_in(before, rack_name)
+    and @next_place == before.next_place
+    and (@is_valid() or not before.is_valid())
+    and (identical(self, before) or not is_refused)
 }
 
 // Nothing in any rack has changed but the status of this one job.
