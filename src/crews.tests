@@ -3,8 +3,7 @@
 import sim { always, FaultKind }
 import tasks
 import server/scenarios { close, wait }
-import ./handheld { connect, crew_settings, reconnect, send, technicians, token_of }
-import ./main
+import ./helpers { reconnect, send, token_of, usual_technicians, with_server }
 import ./model { Entry }
 
 // What's happening at the racks, as the crew knows it. The server can't see this.
@@ -312,7 +311,10 @@ fn run_crew(errands: [Errand], limit: Size) -> List<Errand> {
     () => Site.is_safe(),
     () => {
       (next_errands, _) = tasks.all(
-        () => tasks.map_index(errands.size, i => run_technician(technicians[i], errands[i], limit)),
+        () => tasks.map_index(
+          errands.size,
+          i => run_technician(usual_technicians[i], errands[i], limit),
+        ),
         () => run_lead(limit),
       )
       next_errands
@@ -332,11 +334,8 @@ fn expect_all_mounted() {
   }
 }
 
-fn with_site(crew_size: Size, scenario: fn()) {
-  scenarios.run(main.main, settings: crew_settings() + ["--accept-within", "2s"], () => {
-    connect(["lee"] + technicians[..crew_size].map(name => name[..]))
-    scenario()
-  })
+fn with_site(crew_size: Size, scene: fn()) {
+  with_server(leads: ["lee"], technicians: usual_technicians[..crew_size], accept_within: 2s, scene)
 }
 
 test "a crew keeps its spacing and the weight order at every step, and finishes" (_seed: sim.Seed) {

@@ -2,9 +2,10 @@
 import concurrency_check { Call, Timing }
 import sim
 import tasks
-import server/scenarios { close, move_clock, power_loss, set_disk_fault, start, wait }
-import ./handheld { connect, crew_settings, receive, reconnect, send, technicians, token_of }
-import ./main
+import server/scenarios { close, move_clock, set_disk_fault, wait }
+import ./helpers {
+  receive, restart, restart_after_power_loss, send, token_of, usual_technicians, with_server,
+}
 import ./model { is_lead, Model }
 
 with scenarios, Offers = OfferLog {}
@@ -34,7 +35,7 @@ fn OfferLog.latest(self) -> List<Text> { @offers.last_items(3) }
 
 // Usually takes back a recent offer, and sometimes names any job and technician.
 fn any_recall() -> Text {
-  "RECALL {sim.one_of(Offers.latest() + ["{any_job()} {sim.one_of(technicians)}"])}"
+  "RECALL {sim.one_of(Offers.latest() + ["{any_job()} {sim.one_of(usual_technicians)}"])}"
 }
 
 // Usually names a job that was lately offered, which may have any status by now.
@@ -85,8 +86,7 @@ fn any_technician_request(job: Text?) -> Text {
 }
 
 test "one request at a time, the server answers as the model does" (_seed: sim.Seed) {
-  scenarios.run(main.main, settings: crew_settings(), () => {
-    connect(["lee", "lou", "ann", "bob", "cy", "di"])
+  with_server(() => {
     simulate(only: [], () => {
       var model = Model {}
       for step in 0..160 {
@@ -98,7 +98,7 @@ test "one request at a time, the server answers as the model does" (_seed: sim.S
         who: Text = if step < 12 or Sim.below(4) == 0 {
           any_lead()
         } else {
-          sim.one_of(technicians)
+          sim.one_of(usual_technicians)
         }
 
         held = model.held_by(who).map(job => "{job.rack} {job.item}")
@@ -135,11 +135,10 @@ fn expect_line_served(edit model: Model, line: [Handheld]) -> List<Handheld> {
 }
 
 test "no handheld waits while the model has a job for its technician" (_seed: sim.Seed) {
-  scenarios.run(main.main, settings: crew_settings() + ["--accept-within", "1h"], () => {
-    connect(["lee"])
+  with_server(accept_within: 1h, () => {
     simulate(only: [], () => {
       handhelds =
-        List.filled_by(6, i => Handheld { connection: "h{i}", who: sim.one_of(technicians) })
+        List.filled_by(6, i => Handheld { connection: "h{i}", who: sim.one_of(usual_technicians) })
       for handheld in handhelds { handheld.sign_in() }
 
       var model = Model {}, line = List<Handheld>()
@@ -180,8 +179,7 @@ test "no handheld waits while the model has a job for its technician" (_seed: si
 test "however slow the disk is, jobs go to handhelds in the order that they asked" (
   _seed: sim.Seed,
 ) {
-  scenarios.run(main.main, settings: crew_settings(), () => {
-    connect(technicians.map(name => name[..]))
+  with_server(() => {
     leads = List.filled_by(5, i => Handheld { connection: "lead{i}", who: "lee" })
     for lead in leads { lead.sign_in() }
     expect send("lead0", "PLAN q x 1-1 5\nPAUSE q lunch") == "OK\nOK"
@@ -197,7 +195,7 @@ test "however slow the disk is, jobs go to handhelds in the order that they aske
         steps.push((at, lead.connection, request))
 
         at += sim.one_of([1ms, 25ms, 75ms])
-        if technicians.get(i) is some(name) { steps.push((at, name, "NEXT")) }
+        if usual_technicians.get(i) is some(name) { steps.push((at, name, "NEXT")) }
       }
 
       _ = tasks.map(steps, ((delay, connection, request)) => {
@@ -208,8 +206,9 @@ test "however slow the disk is, jobs go to handhelds in the order that they aske
       expect send("lead0", "PLAN r a 20-20 5 b 30-30 5 c 40-40 5 d 50-50 5") == "OK"
       wait(1s)
       listing = send("lead0", "RACK r")
-      holders = listing.lines()[1..=technicians.size].map(row => copy (row.cut_last(' ').1 else ""))
-      expect holders == technicians
+      holders =
+        listing.lines()[1..=usual_technicians.size].map(row => copy (row.cut_last(' ').1 else ""))
+      expect holders == usual_technicians
     })
   })
 }
@@ -273,8 +272,7 @@ fn record_eight_requests(who: Str) -> List<Call<Step, Text>> {
 }
 
 test "concurrent claims, completions and lapses match some sequential order" (_seed: sim.Seed) {
-  scenarios.run(main.main, settings: crew_settings(), () => {
-    connect(["lee", "ann", "bob", "cy"])
+  with_server(() => {
     simulate(only: [], () => {
       var first = Model {}
       for _ in 0..8 {
@@ -295,8 +293,7 @@ test "concurrent claims, completions and lapses match some sequential order" (_s
 
 // This one is short, so that it's run in many orders.
 test "an ACCEPT that races the end of its offer wins or loses cleanly" {
-  scenarios.run(main.main, settings: crew_settings(), () => {
-    connect(["lee", "ann", "bob"])
+  with_server(() => {
     var first = Model {}
     for (who, request) in [("lee", "PLAN r1 a 3-3 5"), ("ann", "NEXT 0")] {
       expect send(who, request) == first.answer(who, request)
@@ -329,8 +326,7 @@ test "an ACCEPT that races the end of its offer wins or loses cleanly" {
 }
 
 test "a pause that races a holder and a waiting handheld leaves no offer open" {
-  scenarios.run(main.main, settings: crew_settings(), () => {
-    connect(["lee", "ann", "bob"])
+  with_server(() => {
     var first = Model {}
     for (who, request) in [
       ("lee", "PLAN r1 a 3-3 5"),
@@ -356,8 +352,7 @@ test "a pause that races a holder and a waiting handheld leaves no offer open" {
 }
 
 test "two leads who pause and resume at once match some sequential order" {
-  scenarios.run(main.main, settings: crew_settings(), () => {
-    connect(["lee", "lou", "ann"])
+  with_server(() => {
     var first = Model {}
     for request in ["PLAN r1 a 3-3 5", "PAUSE r1 cabling"] {
       expect send("lou", request) == first.answer("lou", request)
@@ -378,8 +373,7 @@ test "two leads who pause and resume at once match some sequential order" {
 }
 
 test "a correction that races an offer either blocks it or is refused" {
-  scenarios.run(main.main, settings: crew_settings(), () => {
-    connect(["lee", "ann", "bob"])
+  with_server(() => {
     expect send("lee", "PLAN r1 a 1-1 5 b 9-9 5") == "OK"
     expect send("ann", "NEXT") == "OFFER r1 a 1-1 5"
 
@@ -403,8 +397,7 @@ test "a correction that races an offer either blocks it or is refused" {
 }
 
 test "as an offer runs out, either its holder accepts it or the next in line gets it" {
-  scenarios.run(main.main, settings: crew_settings() + ["--accept-within", "1s"], () => {
-    connect(["lee", "ann", "bob"])
+  with_server(accept_within: 1s, () => {
     expect send("lee", "PLAN r1 a 3-3 5") == "OK"
     simulate(only: [], () => {
       expect send("ann", "NEXT") == "OFFER r1 a 3-3 5"  // This returns 100 ms after the offer.
@@ -431,7 +424,7 @@ test "as an offer runs out, either its holder accepts it or the next in line get
 
 // Half of these are RACK, STOPS or NEXT.
 fn any_step(model: Model) -> Step {
-  who: Text = if Sim.below(3) == 0 { any_lead() } else { sim.one_of(technicians) }
+  who: Text = if Sim.below(3) == 0 { any_lead() } else { sim.one_of(usual_technicians) }
   held = model.held_by(who).map(job => "{job.rack} {job.item}")
   request: Text = if Sim.below(2) == 0 {
     sim.one_of(["RACK r0", "RACK r1", "STOPS", "NEXT 0", "NEXT 0"])
@@ -453,8 +446,7 @@ fn Step.only_looks(self, model: Model) -> Bool {
 test "while nothing can be saved, a request that only looks gets the model's reply" (
   _seed: sim.Seed,
 ) {
-  scenarios.run(main.main, settings: crew_settings(), () => {
-    connect(["lee", "lou", "ann", "bob", "cy", "di"])
+  with_server(() => {
     simulate(only: [], () => {
       var model = Model {}
       for i in 0..40 {
@@ -549,19 +541,15 @@ fn take_steps(steps: [Step]) -> List<Text> {
 
 // Offers last a day here and the clock doesn't jump, so none lapses and the answer is exact.
 fn expect_changes_kept(steps: [Step]) {
-  scenarios.run(main.main, settings: crew_settings() + ["--accept-within", "24h"], () => {
-    connect(["lee", "ann"])
+  with_server(leads: ["lee"], technicians: ["ann"], accept_within: 24h, () => {
     listings = simulate(except: [:clock_jump], () => take_steps(steps))
 
     // A plain restart shows a change that was written but never synced, and a power loss hides it.
-    start([])
-    reconnect(["lee"])
+    restart(["lee"])
     listing = send("lee", "RACK r1\nSTOPS")
     expect listings.has(listing)
 
-    power_loss()
-    start([])
-    reconnect(["lee"])
+    restart_after_power_loss(["lee"])
     expect send("lee", "RACK r1\nSTOPS") == listing
   })
 }

@@ -2,30 +2,15 @@
 import sim
 import tasks
 import server/scenarios {
-  checkpoint, close, count_writes_containing, move_clock, run_command, power_loss, send_sigterm,
-  set_disk_fault, start, wait, write_bytes,
+  checkpoint, close, count_writes_containing, move_clock, run_command, send_sigterm, set_disk_fault,
+  start, wait, write_bytes,
 }
-import ./handheld { connect, crew_settings, receive, reconnect, send, token_of }
+import ./helpers {
+  crew_settings, receive, reconnect, restart_after_power_loss, send, token_of, with_large_crew,
+  with_server,
+}
 
 with scenarios
-
-fn with_server(scenario: fn()) {
-  scenarios.run(main, settings: crew_settings(), () => {
-    connect(["lee", "ann", "bob", "cy"])
-    scenario()
-  })
-}
-
-// The technicians are t0, t1 and so on, and their offers last an hour.
-fn with_large_crew(size: Size, scenario: fn([Text])) {
-  names = List.filled_by(size, i => "t{i}")
-  tokens = (names + ["lee"]).map(name => "{name}:{token_of(name)}").join(",")
-  flags: List<Text> = ["--listen", "127.0.0.1:8090", "--lead", "lee", "--accept-within", "1h"]
-  scenarios.run(main, settings: flags + ["TOKENS={tokens}"], () => {
-    connect(["lee"] + names.map(name => name[..]))
-    scenario(names)
-  })
-}
 
 // ## Signing in
 
@@ -61,10 +46,10 @@ test "a token is never logged, saved or sent back, whether it's right or mistype
     replies = [
       send("typo", "HELLO {token}x"),
       send("bare", token),
-      send("di", "HELLO {token}"),
+      send("right", "HELLO {token}"),
       send("lee", "PLAN r1 saved-item 1-1 5"),
-      send("di", "NEXT"),
-      send("di", "HELLO {token}"),
+      send("right", "NEXT"),
+      send("right", "HELLO {token}"),
     ]
 
     expect replies == [
@@ -95,9 +80,7 @@ test "a plan is saved whole or not at all, and survives a power failure" {
     expect send("lee", "PLAN r1 ups 1-2 30000") == "OK"
     expect send("lee", "PLAN r1 fan 9-9 500 ups 4-5 30000") == "ERR duplicate_item"
 
-    power_loss()
-    start([])
-    reconnect(["lee"])
+    restart_after_power_loss()
     expect send("lee", "PLAN r1 ups 1-2 30000") == "ERR duplicate_item"
     expect send("lee", "PLAN r1 fan 9-9 500") == "OK"
     expect send("lee", "PLAN r2 ups 1-2 30000") == "OK"
@@ -278,9 +261,7 @@ test "an accepted job is still held after a power failure" {
     expect send("ann", "NEXT") == "OFFER r1 a 1-1 5"
     expect send("ann", "ACCEPT r1 a") == "OK"
 
-    power_loss()
-    start([])
-    reconnect(["ann", "bob"])
+    restart_after_power_loss()
     expect send("bob", "NEXT 0") == "NONE"
     expect send("ann", "NEXT") == "HELD r1 a 1-1 5"
   })
@@ -330,7 +311,6 @@ test "a newcomer who asks just as jobs are freed doesn't pass those who are wait
 
 test "a handheld keeps its place in line while the disk is busy with other people's changes" {
   with_server(() => {
-    connect(["lou"])
     expect send("lou", "PLAN q x 1-1 5\nPAUSE q cabling") == "OK\nOK"
     set_disk_fault(:slow(100ms))
     steps = [
@@ -396,7 +376,6 @@ test "a handheld that has stopped reading its replies doesn't hold up the line" 
     wait(15s)
     set_disk_fault(:ok)
 
-    connect(["lou"])
     expect send("bob", "NEXT") == ""
     expect send("lou", "PLAN r a 1-1 5") == "OK"
     expect receive("bob") == "OFFER r a 1-1 5"
@@ -572,8 +551,7 @@ test "an offer is over as soon as the clock jumps out of its time, either way" {
 }
 
 test "of two offers in one rack, only the one that's out of its time lapses" {
-  scenarios.run(main, settings: crew_settings() + ["--accept-within", "10m"], () => {
-    connect(["lee", "ann", "bob"])
+  with_server(accept_within: 10m, () => {
     expect send("lee", "PLAN r1 a 1-1 5 b 9-9 5") == "OK"
     expect send("ann", "NEXT") == "OFFER r1 a 1-1 5"
     move_clock(9m)
@@ -594,9 +572,7 @@ test "an offer from before a restart still lapses, and an accepted job never doe
     expect send("ann", "NEXT\nACCEPT r1 a") == "OFFER r1 a 1-1 5\nOK"
     expect send("bob", "NEXT") == "OFFER r1 b 9-9 5"
 
-    power_loss()
-    start([])
-    reconnect(["cy"])
+    restart_after_power_loss()
     expect send("cy", "NEXT", 20s) == ""
     expect receive("cy", 10s) == "OFFER r1 b 9-9 5"
     wait(1m)
@@ -717,7 +693,6 @@ test "a lead can remove an item that nobody holds, which frees those above it" {
 
 test "a repeated REMOVE takes another lead's newer item of that name" {
   with_server(() => {
-    connect(["lou"])
     expect send("lee", "PLAN r2 srv 1-2 26000 fw 10-12 27000 kvm 14-14 26000") == "OK"
     expect send("lee", "PARK r2 srv not-delivered") == "OK"
     expect send("ann", "NEXT\nACCEPT r2 fw\nMOUNTED r2 fw") == "OFFER r2 fw 10-12 27000\nOK\nOK"
@@ -753,9 +728,7 @@ test "a correction changes only the figures, can be repeated, and survives a pow
     // The item is no obstacle to itself, though it's now heavier, lower and overlaps where it was.
     for _ in 0..2 { expect send("lee", "CORRECT r1 a 1-4 6") == "OK" }
 
-    power_loss()
-    start([])
-    reconnect(["lee"])
+    restart_after_power_loss()
     expect send("lee", "RACK r1") == "OK 2\na 1-4 6 {status}\nb 20-20 9 waiting"
     expect send("lee", "RACK r2") == "OK 1\na 1-2 5 waiting"
   })
@@ -899,9 +872,7 @@ test "a correction that's repeated after a failed save is only confirmed once it
     set_disk_fault(:ok)
     expect send("lee", "CORRECT r1 a 2-2 6") == "OK"
 
-    power_loss()
-    start([])
-    reconnect(["lee"])
+    restart_after_power_loss()
     expect send("lee", "RACK r1") == "OK 1\na 2-2 6 waiting"
   })
 }
@@ -985,9 +956,7 @@ test "a park survives a power failure, and the job then has its old place in lin
     for rack in ["r1", "r2", "r3"] { expect send("lee", "PLAN {rack} a 1-1 5") == "OK" }
     expect send("ann", "NEXT\nPARK r1 a lost") == "OFFER r1 a 1-1 5\nOK"
 
-    power_loss()
-    start([])
-    reconnect(["lee", "ann", "bob", "cy"])
+    restart_after_power_loss()
     expect send("bob", "NEXT") == "OFFER r2 a 1-1 5"
     expect send(each("ann", "lee"), "UNPARK r1 a") == "OK"
     expect send("cy", "NEXT") == "OFFER r1 a 1-1 5"
@@ -1056,9 +1025,7 @@ test "a pause survives a power failure, and its end leaves parked jobs parked" {
     expect send("lee", "PLAN r1 a 1-1 5 b 5-5 5 c 9-9 5\nPAUSE r1 lunch") == "OK\nOK"
     expect send("lee", "PARK r1 a lost\nPARK r1 b lost\nUNPARK r1 b") == "OK\nOK\nOK"
 
-    power_loss()
-    start([])
-    reconnect(["lee", "ann", "bob", "cy"])
+    restart_after_power_loss()
     for name in ["cy", "ann", "bob"] { expect send(name, "NEXT") == "" }
     expect send("lee", "RESUME r1") == "OK"
     expect receive("cy") == "OFFER r1 b 5-5 5"
@@ -1071,9 +1038,7 @@ test "an empty rack is kept for as long as it's paused" {
   with_server(() => {
     expect send("lee", "PLAN r1 a 1-1 5\nPAUSE r1 replan\nREMOVE r1 a") == "OK\nOK\nOK"
 
-    power_loss()
-    start([])
-    reconnect(["lee"])
+    restart_after_power_loss()
     expect send("lee", "RACK r1") == "OK 0"
     expect send("lee", "REMOVE r1 a") == "ERR no_such_item"
     expect send("lee", "PAUSE r1 lunch\nRESUME r1") == "OK\nOK"
@@ -1084,7 +1049,6 @@ test "an empty rack is kept for as long as it's paused" {
 
 test "an empty rack is forgotten with the last of its pauses" {
   with_server(() => {
-    connect(["lou"])
     expect send("lee", "PLAN r4 sw 20-20 4500") == "OK"
     expect send("ann", "NEXT\nACCEPT r4 sw\nMOUNTED r4 sw") == "OFFER r4 sw 20-20 4500\nOK\nOK"
 
@@ -1100,7 +1064,6 @@ test "an empty rack is forgotten with the last of its pauses" {
 
 test "a lead's RESUME leaves another's pause, whether that's older or newer" {
   with_server(() => {
-    connect(["lou"])
     expect send("lee", "PLAN r a 1-1 5") == "OK"
     is_repeated = each(false, true)
     if is_repeated { expect send("lou", "PAUSE r cabling\nRESUME r") == "OK\nOK" }
@@ -1156,8 +1119,7 @@ test "STOPS counts only waiting jobs, and for a parked one only those lighter an
 }
 
 test "each lead's pause has a line, in ASCII order, and any lead can end one by name" {
-  scenarios.run(main, settings: crew_settings() + ["--lead", "di"], () => {
-    connect(["lee", "lou", "di"])
+  with_server(leads: ["lee", "lou", "di"], technicians: [], () => {
     expect send("lee", "PLAN r1 a 1-1 5\nPAUSE r1 lunch") == "OK\nOK"
     expect send("lou", "PAUSE r1 cabling") == "OK"
     expect send("di", "PAUSE r1 power\nSTOPS")
@@ -1170,11 +1132,10 @@ test "each lead's pause has a line, in ASCII order, and any lead can end one by 
 
 test "a pause outlives its lead's place in the crew, and keeps an empty rack until it's ended" {
   with_server(() => {
-    connect(["lou"])
     expect send("lee", "PLAN r1 a 1-1 5\nPAUSE r1 lunch\nREMOVE r1 a") == "OK\nOK\nOK"
     expect send("lou", "PAUSE r1 power") == "OK"
 
-    start(["TOKENS=lee:{token_of("lee")}", "--listen", "127.0.0.1:8090", "--lead", "lee"])
+    start(crew_settings(leads: ["lee"], technicians: []))
     reconnect(["lee"])
     expect send("lee", "RESUME r1\nSTOPS") == "OK\nOK 1\npaused r1 lou power 0"
     expect send("lee", "RESUME r1 lou\nRACK r1") == "OK\nERR no_such_rack"
@@ -1188,8 +1149,7 @@ const old_log: [u8] = embed "../test/old_data/state.1"
 
 test "a pause in old data belongs to the lead that it names" {
   files = [("data/state.0", old_header), ("data/state.1", old_log)]
-  scenarios.run(main, settings: crew_settings(), files: files, () => {
-    connect(["lee", "lou", "ann", "bob"])
+  with_server(files: files, () => {
     expect send("ann", "NEXT\nSTOPS") == "HELD r1 a 1-1 5\nOK 1\npaused r1 lou power 1"
     expect send("bob", "NEXT") == "OFFER r2 c 1-1 5"
     expect send("lee", "RESUME r1") == "ERR not_theirs"

@@ -1,14 +1,11 @@
 // One long example of parking, pausing and correcting. Each part starts where the last one ended.
-import server/scenarios { kill, set_disk_fault, start, wait }
-import ./handheld { connect, crew_settings, receive, reconnect, send }
-import ./main
+import server/scenarios { kill, set_disk_fault, wait }
+import ./helpers { receive, restart, send, with_server }
 
 with scenarios
 
 test "a crew works around missing gear, power work and a wrong plan" {
-  scenarios.run(main.main, settings: crew_settings(), () => {
-    connect(["lee", "ann", "bob"])
-
+  with_server(() => {
     // Missing gear no longer traps a technician.
     expect send("lee", "PLAN r1 ups 1-2 38000 pdu 3-3 38000 sw 40-40 4000") == "OK"
     expect send("lee", "PLAN r2 srv 1-2 20000 fw 10-10 20000") == "OK"
@@ -47,8 +44,7 @@ test "a crew works around missing gear, power work and a wrong plan" {
 
     // The server is killed, and started on the same data.
     kill()
-    start([])
-    reconnect(["lee", "ann", "bob"])
+    restart()
     expect send("bob", "STOPS") == "OK 2\nparked r1 ups ann no-rails 1\npaused r2 lee power-work 1"
     expect send("bob", "NEXT 0") == "NONE"
 
@@ -129,8 +125,7 @@ test "a crew works around missing gear, power work and a wrong plan" {
 
     // The server is killed again, and started on the same data.
     kill()
-    start([])
-    reconnect(["lee", "ann", "bob"])
+    restart()
     expect send("bob", "RACK r2")
       == "OK 2\nsrv 1-2 26000 parked lee not-delivered\nfw 10-10 20000 waiting"
 
@@ -171,7 +166,6 @@ test "a crew works around missing gear, power work and a wrong plan" {
     expect send("bob", "RACK r2") == listing
 
     // Two leads pause one rack.
-    connect(["lou"])
     expect send("lou", "PAUSE r2 cabling") == "OK"
     expect send("lee", "PAUSE r2 power") == "OK"
     expect send("lou", "PAUSE r2 fibre") == "OK"
@@ -180,8 +174,7 @@ test "a crew works around missing gear, power work and a wrong plan" {
 
     // After another kill, one pause ends and the other stays.
     kill()
-    start([])
-    reconnect(["lee", "lou", "ann", "bob"])
+    restart()
     expect send("lou", "RESUME r2") == "OK"
     expect send("lou", "RESUME r2") == "ERR not_theirs"
     expect send("bob", "NEXT 0") == "NONE"
