@@ -1,6 +1,6 @@
 // One long example of parking, pausing and correcting. Each part starts where the last one ended.
 import server/scenarios { kill, set_disk_fault, wait }
-import ./helpers { receive, restart, send, with_server }
+import ./scenes/helpers { receive, restart, send, with_server }
 
 with scenarios
 

@@ -1,6 +1,6 @@
 // Helpers for the scenes, which run the real main on a simulated network, disk and clock.
 import server/scenarios { close, power_loss, start, write_bytes }
-import ./main
+import ../main
 
 // ## The crew
 
