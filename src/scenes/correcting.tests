@@ -1,6 +1,6 @@
 // A lead gives an item a new span or weight.
-import server/scenarios { move_clock }
-import ./helpers { receive, restart_after_power_loss, send, with_server }
+import server/scenarios { kill, move_clock }
+import ./helpers { receive, restart, restart_after_power_loss, send, set_up, with_server }
 
 with scenarios
 
@@ -166,5 +166,106 @@ test "the jobs that a correction frees go to the waiting handhelds, in order" {
     expect send("lee", "CORRECT r1 big 1-9 5") == "OK"
     expect receive("cy") == "OFFER r1 a 20-20 5"
     expect receive("bob") == "OFFER r1 b 30-30 5"
+  })
+}
+
+test "a corrected job keeps its holder and its place, whether it's waiting, held or mounted" {
+  with_server(() => {
+    set_up("lee", ["PLAN r1 pdu 3-3 38000"])
+    set_up("ann", ["NEXT", "ACCEPT r1 pdu", "MOUNTED r1 pdu"])
+    set_up("lee", ["PLAN r1 sw 40-40 4000 ups 1-2 41000"])
+    set_up("ann", ["NEXT"])
+
+    // A corrected job that's in hand stays with its holder.
+    expect send("lee", "RACK r1")
+      == "OK 3\npdu 3-3 38000 mounted ann\nsw 40-40 4000 waiting\nups 1-2 41000 offered ann"
+    expect send("ann", "ACCEPT r1 ups") == "OK"
+    expect send("lee", "CORRECT r1 ups 1-2 42000") == "OK"
+    expect send("ann", "NEXT 0") == "HELD r1 ups 1-2 42000"
+    expect send("ann", "MOUNTED r1 ups") == "OK"
+
+    // A waiting job keeps its place in line, and an offer stays open.
+    expect send("lee", "PLAN r2 srv 1-2 20000 fw 10-10 20000") == "OK"
+    expect send("lee", "CORRECT r1 sw 42-42 4500") == "OK"
+    expect send("bob", "NEXT 0") == "OFFER r1 sw 42-42 4500"
+    expect send("lee", "CORRECT r1 sw 41-42 4500") == "OK"
+    expect send("bob", "NEXT 0") == "OFFER r1 sw 41-42 4500"
+    expect send("bob", "ACCEPT r1 sw") == "OK"
+    expect send("bob", "MOUNTED r1 sw") == "OK"
+
+    // A mounted item's record is put right, and the request is repeated.
+    for _ in 0..2 { expect send("lee", "CORRECT r1 pdu 4-4 3800") == "OK" }
+    expect send("ann", "RACK r1")
+      == "OK 3\npdu 4-4 3800 mounted ann\nsw 41-42 4500 mounted bob\nups 1-2 42000 mounted ann"
+  })
+}
+
+test "a corrected job stays parked, and its new weight holds up a job until that's corrected" {
+  with_server(() => {
+    set_up("lee", ["PLAN r2 srv 1-2 20000 fw 10-10 20000"])
+
+    // A parked job stays parked.
+    expect send("lee", "PARK r2 srv not-delivered") == "OK"
+    expect send("ann", "STOPS") == "OK 1\nparked r2 srv lee not-delivered 0"
+    expect send("lee", "CORRECT r2 srv 1-2 26000") == "OK"
+    expect send("ann", "STOPS") == "OK 1\nparked r2 srv lee not-delivered 1"
+    expect send("ann", "NEXT 0") == "NONE"
+
+    // Refused corrections.
+    expect send("ann", "CORRECT r2 fw 10-10 26000") == "ERR leads_only"
+    expect send("lee", "CORRECT r9 fw 10-10 26000") == "ERR no_such_rack"
+    expect send("lee", "CORRECT r2 nas 10-10 26000") == "ERR no_such_item"
+    expect send("lee", "CORRECT r2 fw 11-10 26000") == "ERR bad_arguments"
+    expect send("lee", "CORRECT r2 fw 10-10") == "ERR bad_arguments"
+    expect send("lee", "CORRECT r2 fw 10-10 26000 srv 1-2 26000") == "ERR bad_arguments"
+
+    // The server is killed, and started on the same data.
+    kill()
+    restart()
+    expect send("bob", "RACK r2")
+      == "OK 2\nsrv 1-2 26000 parked lee not-delivered\nfw 10-10 20000 waiting"
+
+    // A correction wakes a waiting handheld.
+    expect send("ann", "NEXT") == ""
+    expect send("lee", "CORRECT r2 fw 10-11 26000") == "OK"
+    expect receive("ann") == "OFFER r2 fw 10-11 26000"
+  })
+}
+
+test "a job can be moved before it's offered and once it's mounted, and can only grow between" {
+  with_server(() => {
+    set_up("lee", ["PLAN r2 srv 1-2 26000 fw 10-11 26000", "PARK r2 srv not-delivered"])
+    set_up("ann", ["NEXT"])
+
+    // A paused rack stays paused.
+    expect send("lee", "PAUSE r2 power-work") == "OK"
+    expect send("lee", "CORRECT r2 fw 12-13 26000") == "OK"
+    expect send("ann", "NEXT 0") == "NONE"
+    expect send("lee", "RESUME r2") == "OK"
+    expect send("ann", "NEXT 0") == "OFFER r2 fw 12-13 26000"
+
+    // An offered job can't be moved.
+    expect send("lee", "PLAN r2 kvm 14-14 26000") == "OK"
+    expect send("lee", "CORRECT r2 fw 20-21 26000") == "ERR in_progress"
+    expect send("bob", "NEXT 0") == "NONE"
+    expect send("ann", "NEXT 0") == "OFFER r2 fw 12-13 26000"
+
+    // An accepted job can grow, but not shrink.
+    expect send("ann", "ACCEPT r2 fw") == "OK"
+    expect send("lee", "CORRECT r2 fw 12-12 26000") == "ERR in_progress"
+    expect send("lee", "CORRECT r2 fw 11-13 27000") == "OK"
+    expect send("lee", "CORRECT r2 fw 11-13 25000") == "ERR too_late"
+    expect send("lee", "CORRECT r2 fw 20-22 25000") == "ERR in_progress"
+
+    // Once it's mounted, its record can be moved.
+    expect send("ann", "MOUNTED r2 fw") == "OK"
+    expect send("lee", "CORRECT r2 fw 10-12 27000") == "OK"
+    listing = """
+      OK 3
+      srv 1-2 26000 parked lee not-delivered
+      fw 10-12 27000 mounted ann
+      kvm 14-14 26000 waiting
+      """
+    expect send("bob", "RACK r2") == listing
   })
 }

@@ -1,6 +1,6 @@
 // What each request gets while the disk is full, or its syncs fail.
 import server/scenarios { move_clock, set_disk_fault, wait }
-import ./helpers { receive, restart_after_power_loss, send, with_large_crew, with_server }
+import ./helpers { receive, restart_after_power_loss, send, set_up, with_large_crew, with_server }
 
 with scenarios
 
@@ -94,5 +94,32 @@ test "a job whose offer lapsed on a full disk goes out again, and its reports ca
     expect send("lee", "REMOVE r2 kvm") == "ERR in_progress"
     for _ in 0..2 { expect send("bob", "MOUNTED r2 kvm") == "OK" }
     expect send("bob", "RETURN r2 kvm") == "ERR not_yours"
+  })
+}
+
+test "on a full disk, a lapsed offer can't be accepted, and RACK, STOPS and NEXT still answer" {
+  with_server(() => {
+    set_up("lee", [
+      "PLAN r2 srv 1-2 26000 fw 10-12 27000 kvm 14-14 26000",
+      "PARK r2 srv not-delivered",
+    ])
+    set_up("ann", ["NEXT", "ACCEPT r2 fw", "MOUNTED r2 fw"])
+    set_up("bob", ["NEXT"])
+
+    expect send("lee", "PLAN r3 nas 1-2 9000") == "OK"
+    expect send("ann", "NEXT 0") == "OFFER r3 nas 1-2 9000"
+    expect send("ann", "ACCEPT r3 nas") == "OK"
+    set_disk_fault(:full)
+    wait(31s)
+    expect send("lee", "RACK r2") == """
+      OK 3
+      srv 1-2 26000 parked lee not-delivered
+      fw 10-12 27000 mounted ann
+      kvm 14-14 26000 waiting
+      """
+    expect send("lee", "STOPS") == "OK 1\nparked r2 srv lee not-delivered 0"
+    expect send("ann", "NEXT 0") == "HELD r3 nas 1-2 9000"
+    expect send("bob", "ACCEPT r2 kvm") == "ERR not_yours"
+    set_disk_fault(:ok)
   })
 }

@@ -77,3 +77,11 @@ pub fn send(connection: Str, request: Str, timeout: Duration = 1s) -> Text {
 pub fn receive(connection: Str, timeout: Duration = 100ms) -> Text {
   write_bytes(connection, "", timeout).bytes().utf8_lossy().trim_end()
 }
+
+// Sends requests that only bring the racks to where a scene starts. Each has to work.
+pub fn set_up(who: Str, requests: [Str]) {
+  for request in requests {
+    reply = send(who, request)
+    expect reply == "OK" or reply.starts_with("OFFER ")
+  }
+}

@@ -1,6 +1,6 @@
 // A job that can't be done is set aside, and later put back.
 import server/scenarios { move_clock }
-import ./helpers { receive, restart_after_power_loss, send, with_server }
+import ./helpers { receive, restart_after_power_loss, send, set_up, with_server }
 
 with scenarios
 
@@ -88,5 +88,49 @@ test "a parked job can have a heavier item planned below it, and can be removed"
     expect send("ann", "MOUNTED r1 ups\nNEXT") == "OK"
     expect send("lee", "REMOVE r1 disks") == "OK"
     expect receive("ann") == "OFFER r1 switch 9-9 1"
+  })
+}
+
+test "a technician parks missing gear and moves on, and only they or a lead can touch it" {
+  with_server(() => {
+    expect send("lee", "PLAN r1 ups 1-2 38000 pdu 3-3 38000 sw 40-40 4000") == "OK"
+    expect send("lee", "PLAN r2 srv 1-2 20000 fw 10-10 20000") == "OK"
+    expect send("ann", "NEXT 0") == "OFFER r1 ups 1-2 38000"
+    expect send("ann", "PARK r1 ups no-rails") == "OK"
+    expect send("ann", "NEXT 0") == "OFFER r1 pdu 3-3 38000"
+    expect send("ann", "ACCEPT r1 pdu") == "OK"
+    expect send("ann", "MOUNTED r1 pdu") == "OK"
+    expect send("ann", "NEXT 0") == "OFFER r2 srv 1-2 20000"
+    expect send("bob", "RACK r1")
+      == "OK 3\nups 1-2 38000 parked ann no-rails\npdu 3-3 38000 mounted ann\nsw 40-40 4000 waiting"
+
+    // Refusals, and a repeat.
+    expect send("ann", "PARK r1 ups no-rails") == "OK"
+    expect send("bob", "PARK r1 ups lost") == "ERR not_yours"
+    expect send("bob", "PARK r1 sw lost") == "ERR not_yours"
+    expect send("bob", "UNPARK r1 ups") == "ERR not_yours"
+    expect send("bob", "UNPARK r1 sw") == "ERR not_parked"
+    expect send("ann", "ACCEPT r1 ups") == "ERR not_yours"
+    expect send("lee", "RECALL r1 ups ann") == "ERR not_in_progress"
+    expect send("lee", "PARK r2 srv lost") == "ERR in_progress"
+    expect send("lee", "PARK r1 pdu lost") == "ERR already_mounted"
+    expect send("lee", "PARK r1 sw") == "ERR bad_arguments"
+    expect send("bob", "PAUSE r1 lunch") == "ERR leads_only"
+    expect send("lee", "PAUSE r9 lunch") == "ERR no_such_rack"
+    expect send("lee", "RESUME r1") == "ERR not_paused"
+  })
+}
+
+test "an unparked job goes out ahead of a later one that was given back" {
+  with_server(() => {
+    set_up("lee", ["PLAN r1 ups 1-2 38000 sw 40-40 4000", "PLAN r2 fw 10-10 20000"])
+    set_up("ann", ["NEXT"])
+    set_up("bob", ["NEXT"])
+
+    expect send("ann", "ACCEPT r1 ups") == "OK"
+    expect send("ann", "PARK r1 ups bent-rail") == "OK"
+    expect send("bob", "RETURN r2 fw") == "OK"
+    expect send("ann", "UNPARK r1 ups") == "OK"
+    expect send("bob", "NEXT 0") == "OFFER r1 ups 1-2 38000"
   })
 }

@@ -1,6 +1,8 @@
 // A lead stops the offers in a rack, and later resumes them.
-import server/scenarios { start }
-import ./helpers { crew_settings, receive, reconnect, restart_after_power_loss, send, with_server }
+import server/scenarios { kill, start }
+import ./helpers {
+  crew_settings, receive, reconnect, restart, restart_after_power_loss, send, set_up, with_server,
+}
 
 with scenarios
 
@@ -109,5 +111,114 @@ test "a pause outlives its lead's place in the crew, and keeps an empty rack unt
     reconnect(["lee"])
     expect send("lee", "RESUME r1\nSTOPS") == "OK\nOK 1\npaused r1 lou power 0"
     expect send("lee", "RESUME r1 lou\nRACK r1") == "OK\nERR no_such_rack"
+  })
+}
+
+test "a pause and a park hold through a kill, and ending them wakes the waiting handhelds" {
+  with_server(() => {
+    set_up("lee", [
+      "PLAN r1 ups 1-2 38000 pdu 3-3 38000 sw 40-40 4000",
+      "PLAN r2 srv 1-2 20000 fw 10-10 20000",
+    ])
+    set_up("ann", [
+      "NEXT",
+      "PARK r1 ups no-rails",
+      "NEXT",
+      "ACCEPT r1 pdu",
+      "MOUNTED r1 pdu",
+      "NEXT",
+    ])
+
+    // A pause ends an open offer, and leaves an accepted job.
+    expect send("ann", "ACCEPT r2 srv") == "OK"
+    expect send("bob", "NEXT 0") == "OFFER r2 fw 10-10 20000"
+    expect send("lee", "PAUSE r2 power-work") == "OK"
+    expect send("bob", "ACCEPT r2 fw") == "ERR not_yours"
+    expect send("bob", "NEXT 0") == "NONE"
+    expect send("ann", "NEXT 0") == "HELD r2 srv 1-2 20000"
+    expect send("ann", "MOUNTED r2 srv") == "OK"
+
+    // The server is killed, and started on the same data.
+    kill()
+    restart()
+    expect send("bob", "STOPS") == "OK 2\nparked r1 ups ann no-rails 1\npaused r2 lee power-work 1"
+    expect send("bob", "NEXT 0") == "NONE"
+
+    // Waiting handhelds are woken.
+    for name in ["bob", "ann"] { expect send(name, "NEXT") == "" }
+    expect send("lee", "RESUME r2") == "OK"
+    expect receive("bob") == "OFFER r2 fw 10-10 20000"
+    expect send("lee", "UNPARK r1 ups") == "OK"
+    expect receive("ann") == "OFFER r1 ups 1-2 38000"
+    expect send("lee", "STOPS") == "OK 0"
+  })
+}
+
+test "an item can be planned again under a pause, and the lighter one above doesn't slip out" {
+  with_server(() => {
+    set_up("lee", ["PLAN r1 pdu 3-3 38000 ups 1-2 38000 sw 40-40 4000", "PLAN r2 fw 10-10 20000"])
+    set_up("ann", ["NEXT", "ACCEPT r1 pdu", "MOUNTED r1 pdu"])
+    set_up("bob", ["NEXT"])
+
+    expect send("lee", "PARK r2 fw not-delivered") == "OK"
+    expect send("lee", "PAUSE r1 wrong-weight") == "OK"
+    expect send("lee", "REMOVE r1 ups") == "OK"
+    expect send("ann", "NEXT 0") == "NONE"
+    expect send("lee", "PLAN r1 ups 1-2 41000") == "OK"
+    expect send("lee", "STOPS")
+      == "OK 2\npaused r1 lee wrong-weight 2\nparked r2 fw lee not-delivered 0"
+    expect send("lee", "RESUME r1") == "OK"
+    expect send("ann", "NEXT 0") == "OFFER r1 ups 1-2 41000"
+  })
+}
+
+test "a pause outlives the rack's last item, and covers one that's planned later" {
+  with_server(() => {
+    set_up("lee", ["PLAN r2 srv 1-2 20000 fw 10-10 20000", "PARK r2 fw not-delivered"])
+    set_up("ann", ["NEXT", "ACCEPT r2 srv", "MOUNTED r2 srv"])
+
+    expect send("lee", "PAUSE r2 replan") == "OK"
+    expect send("lee", "REMOVE r2 srv") == "OK"
+    expect send("lee", "REMOVE r2 fw") == "OK"
+    expect send("lee", "RACK r2") == "OK 0"
+    expect send("lee", "PLAN r2 nas 1-4 30000") == "OK"
+    expect send("bob", "NEXT 0") == "NONE"
+    expect send("lee", "REMOVE r2 nas") == "OK"
+    expect send("lee", "STOPS") == "OK 1\npaused r2 lee replan 0"
+    expect send("lee", "RESUME r2") == "OK"
+    expect send("lee", "RACK r2") == "ERR no_such_rack"
+  })
+}
+
+test "two leads' pauses of one rack survive a kill, and each has to be ended" {
+  with_server(() => {
+    set_up("lee", [
+      "PLAN r2 srv 1-2 26000 fw 10-12 27000 kvm 14-14 26000",
+      "PARK r2 srv not-delivered",
+    ])
+    set_up("ann", ["NEXT", "ACCEPT r2 fw", "MOUNTED r2 fw"])
+
+    // Two leads pause one rack.
+    expect send("lou", "PAUSE r2 cabling") == "OK"
+    expect send("lee", "PAUSE r2 power") == "OK"
+    expect send("lou", "PAUSE r2 fibre") == "OK"
+    expect send("bob", "STOPS")
+      == "OK 3\npaused r2 lee power 1\npaused r2 lou fibre 1\nparked r2 srv lee not-delivered 0"
+
+    // After a kill, one pause ends and the other stays.
+    kill()
+    restart()
+    expect send("lou", "RESUME r2") == "OK"
+    expect send("lou", "RESUME r2") == "ERR not_theirs"
+    expect send("bob", "NEXT 0") == "NONE"
+    expect send("bob", "STOPS") == "OK 2\npaused r2 lee power 1\nparked r2 srv lee not-delivered 0"
+
+    // A lead ends another's pause by name.
+    expect send("bob", "NEXT") == ""
+    expect send("ann", "RESUME r2 lee") == "ERR leads_only"
+    expect send("lou", "RESUME r2 ann") == "ERR not_theirs"
+    expect send("lou", "RESUME r2 lee") == "OK"
+    expect receive("bob") == "OFFER r2 kvm 14-14 26000"
+    expect send("lou", "RESUME r2 lee") == "ERR not_paused"
   })
 }
