@@ -10,6 +10,8 @@ import ./model { is_lead, Model }
 
 with scenarios, Offers = OfferLog {}
 
+// ## Random requests
+
 // Few racks, names, units and weights, so that jobs often collide, tie or wait for each other.
 fn any_job() -> Text { "r{Sim.below(2)} i{Sim.below(5)}" }
 
@@ -85,33 +87,49 @@ fn any_technician_request(job: Text?) -> Text {
   }
 }
 
+fn any_request(who: Str, job: Text?) -> Text {
+  if is_lead(who) { any_lead_request() } else { any_technician_request(job) }
+}
+
+// One sender in `lead_odds` is a lead.
+fn any_sender(lead_odds: Int) -> Text {
+  if Sim.below(lead_odds) == 0 { any_lead() } else { sim.one_of(usual_technicians) }
+}
+
+data Step { who: Text, request: Text }
+
+fn any_step_by(who: Str, model: Model) -> Step {
+  Step { who, request: any_request(who, model.name_of_held_job(who)) }
+}
+
+// ## One request at a time
+
+fn expect_model_reply(edit model: Model, step: Step) {
+  reply = send(step.who, step.request)
+  expect reply == model.answer(step.who, step.request)
+  Offers.note(step.who, reply)
+}
+
+fn let_offers_lapse(edit model: Model) {
+  move_clock(30s)
+  model.let_offers_lapse()
+}
+
 test "one request at a time, the server answers as the model does" (_seed: sim.Seed) {
   with_server(() => {
     simulate(only: [], () => {
       var model = Model {}
-      for step in 0..160 {
-        if Sim.below(30) == 0 {
-          move_clock(30s)
-          model.let_offers_lapse()
-        }
-
-        who: Text = if step < 12 or Sim.below(4) == 0 {
-          any_lead()
-        } else {
-          sim.one_of(usual_technicians)
-        }
-
-        held = model.held_by(who).map(job => "{job.rack} {job.item}")
-        request = if is_lead(who) { any_lead_request() } else { any_technician_request(held) }
-        reply = send(who, request)
-        expect reply == model.answer(who, request)
-        Offers.note(who, reply)
+      for i in 0..160 {
+        if Sim.below(30) == 0 { let_offers_lapse(edit model) }
+        who = if i < 12 { any_lead() } else { any_sender(lead_odds: 4) }
+        step = any_step_by(who, model)
+        expect_model_reply(edit model, step)
       }
     })
   })
 }
 
-// ## Waiting in line
+// ## Waiting in the queue
 
 // One of a technician's connections.
 data Handheld { connection: Text, who: Text }
@@ -122,9 +140,9 @@ fn Handheld.sign_in(self) {
 
 // Each handheld in turn has to have heard whatever it would be told if it asked now, unless that's
 // NONE. Returns those that are still waiting.
-fn expect_line_served(edit model: Model, line: [Handheld]) -> List<Handheld> {
+fn expect_queue_served(edit model: Model, queue: [Handheld]) -> List<Handheld> {
   var waiting = List<Handheld>()
-  for handheld in line {
+  for handheld in queue {
     expected = model.answer(handheld.who, "NEXT 0")
     Offers.note(handheld.who, expected)
     if expected == "NONE" { waiting.push(handheld) }
@@ -141,7 +159,7 @@ test "no handheld waits while the model has a job for its technician" (_seed: si
         List.filled_by(6, i => Handheld { connection: "h{i}", who: sim.one_of(usual_technicians) })
       for handheld in handhelds { handheld.sign_in() }
 
-      var model = Model {}, line = List<Handheld>()
+      var model = Model {}, queue = List<Handheld>()
       for _ in 0..80 {
         handheld = sim.one_of(handhelds)
         if Sim.below(15) == 0 {
@@ -149,26 +167,24 @@ test "no handheld waits while the model has a job for its technician" (_seed: si
           wait(250ms)
           model.let_offers_lapse()
         } else if Sim.below(4) == 0 {
-          request = any_lead_request()
-          expect send("lee", request) == model.answer("lee", request)
-        } else if not line.has(handheld) {
-          held = model.held_by(handheld.who).map(job => "{job.rack} {job.item}")
-          request = any_technician_request(held)
+          expect_model_reply(edit model, Step { who: "lee", request: any_lead_request() })
+        } else if not queue.has(handheld) {
+          request = any_technician_request(model.name_of_held_job(handheld.who))
           expected = model.answer(handheld.who, request)
           Offers.note(handheld.who, expected)
           if expected == "NONE" {
             expect send(handheld.connection, "NEXT", 100ms) == ""
-            line.push(handheld)
+            queue.push(handheld)
           } else {
             expect send(handheld.connection, request) == expected
           }
         } else if Sim.below(4) == 0 {
           close(handheld.connection)
           handheld.sign_in()
-          line.retain(other => other != handheld)
+          queue.retain(other => other != handheld)
         }
 
-        line = expect_line_served(edit model, line)
+        queue = expect_queue_served(edit model, queue)
       }
     })
   })
@@ -215,8 +231,6 @@ test "however slow the disk is, jobs go to handhelds in the order that they aske
 
 // ## Concurrent requests
 
-data Step { who: Text, request: Text }
-
 // The clock is one more caller. Its one request moves it on far enough to end every open offer.
 const time_passes = Step { who: "clock", request: "" }
 
@@ -255,7 +269,7 @@ fn maybe_slow_the_disk() {
 fn record_eight_requests(who: Str) -> List<Call<Step, Text>> {
   var calls = List<Call<Step, Text>>(), held: Text? = none
   for _ in 0..8 {
-    var request = if is_lead(who) { any_lead_request() } else { any_technician_request(held) }
+    var request = any_request(who, held)
     if request == "NEXT 0" { request = "NEXT {Sim.below(2)}" }
     call = record(Step { who, request })
     Offers.note(who, call.result else "")
@@ -276,8 +290,7 @@ test "concurrent claims, completions and lapses match some sequential order" (_s
     simulate(only: [], () => {
       var first = Model {}
       for _ in 0..8 {
-        plan = any_plan()
-        expect send("lee", plan) == first.answer("lee", plan)
+        expect_model_reply(edit first, Step { who: "lee", request: any_plan() })
       }
 
       maybe_slow_the_disk()
@@ -423,24 +436,16 @@ test "as an offer runs out, either its holder accepts it or the next in line get
 // ## Faults
 
 // Half of these are RACK, STOPS or NEXT.
-fn any_step(model: Model) -> Step {
-  who: Text = if Sim.below(3) == 0 { any_lead() } else { sim.one_of(usual_technicians) }
-  held = model.held_by(who).map(job => "{job.rack} {job.item}")
-  request: Text = if Sim.below(2) == 0 {
-    sim.one_of(["RACK r0", "RACK r1", "STOPS", "NEXT 0", "NEXT 0"])
-  } else if is_lead(who) {
-    any_lead_request()
-  } else {
-    any_technician_request(held)
-  }
-
-  Step { who, request }
+fn any_step_or_look(model: Model) -> Step {
+  who = any_sender(lead_odds: 3)
+  if Sim.below(2) == 1 { return any_step_by(who, model) }
+  Step { who, request: sim.one_of(["RACK r0", "RACK r1", "STOPS", "NEXT 0", "NEXT 0"]) }
 }
 
 fn Step.only_looks(self, model: Model) -> Bool {
   @request.starts_with("RACK")
     or @request == "STOPS"
-    or (@request == "NEXT 0" and model.held_by(@who) is not none)
+    or (@request == "NEXT 0" and model.name_of_held_job(@who) is not none)
 }
 
 test "while nothing can be saved, a request that only looks gets the model's reply" (
@@ -450,21 +455,20 @@ test "while nothing can be saved, a request that only looks gets the model's rep
     simulate(only: [], () => {
       var model = Model {}
       for i in 0..40 {
-        step = if i < 10 { Step { who: "lee", request: any_plan() } } else { any_step(model) }
-        reply = send(step.who, step.request)
-        expect reply == model.answer(step.who, step.request)
-        Offers.note(step.who, reply)
+        step = if i < 10 {
+          Step { who: "lee", request: any_plan() }
+        } else {
+          any_step_or_look(model)
+        }
+
+        expect_model_reply(edit model, step)
       }
 
       is_full = Sim.below(2) == 0  // Otherwise writes work, and it's the syncs that fail.
       set_disk_fault(if is_full { :full } else { :error }, optional: true)
       for _ in 0..30 {
-        if Sim.below(10) == 0 {
-          move_clock(30s)
-          model.let_offers_lapse()
-        }
-
-        step = any_step(model)
+        if Sim.below(10) == 0 { let_offers_lapse(edit model) }
+        step = any_step_or_look(model)
         var after = copy model
         expected = after.answer(step.who, step.request)
         reply = send(step.who, step.request)

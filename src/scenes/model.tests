@@ -38,8 +38,13 @@ pub fn Entry.collides_with(self, other: Entry) -> Bool {
   false
 }
 
-pub fn Model.held_by(self, who: Str) -> Entry? {
+fn Model.held_by(self, who: Str) -> Entry? {
   @line.first_where(entry => entry.is_held() and entry.technician == who)
+}
+
+// Returns the job that `who` holds, as a request would name it.
+pub fn Model.name_of_held_job(self, who: Str) -> Text? {
+  @held_by(who).map(job => "{job.rack} {job.item}")
 }
 
 pub fn Model.let_offers_lapse(edit self) {
