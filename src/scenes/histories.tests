@@ -304,84 +304,78 @@ test "concurrent claims, completions and lapses match some sequential order" (_s
   })
 }
 
-// This one is short, so that it's run in many orders.
-test "an ACCEPT that races the end of its offer wins or loses cleanly" {
-  with_server(() => {
-    var first = Model {}
-    for (who, request) in [("lee", "PLAN r1 a 3-3 5"), ("ann", "NEXT 0")] {
-      expect send(who, request) == first.answer(who, request)
-    }
+// ## Races
+// These are short, so that each is run in many orders.
 
-    simulate(only: [], () => {
-      maybe_slow_the_disk()
-      lead_request = sim.one_of([
-        "RACK r1",
-        "RECALL r1 a ann",
-        "RECALL r1 a bob",
-        "REMOVE r1 a",
-        "PLAN r1 heavy 1-1 9",
-        "CORRECT r1 a 4-4 6",
-        "CORRECT r1 a 3-4 6",
-        "PARK r1 a lost",
-        "PAUSE r1 lunch",
-      ])
-      steps = [
-        Step { who: "ann", request: "ACCEPT r1 a" },
-        time_passes,
-        Step { who: "bob", request: "NEXT 0" },
-        Step { who: "lee", request: lead_request },
-      ]
-      calls: List<List<Call<Step, Text>>> =
-        tasks.map(steps, step => [record(step, [0s, 0s, 1ms, 15ms])])
-      expect_some_order(first, calls, ["r1"])
-    })
+// Takes all of the steps at about the same time.
+fn race(steps: [Step]) -> List<Call<Step, Text>> {
+  maybe_slow_the_disk()
+  tasks.map(steps, step => record(step, [0s, 0s, 1ms, 15ms]))
+}
+
+// Takes the `opening` steps in order, and then races those that `draw_steps` picks for each run.
+fn expect_race_fits_model(opening: [Step], draw_steps: fn() -> List<Step>) {
+  var first = Model {}
+  for step in opening { expect_model_reply(edit first, step) }
+  simulate(only: [], () => {
+    calls: List<List<Call<Step, Text>>> = race(draw_steps()).map(call => [call])
+    expect_some_order(first, calls, ["r1"])
+  })
+}
+
+test "an ACCEPT that races the end of its offer wins or loses cleanly" {
+  opening = [
+    Step { who: "lee", request: "PLAN r1 a 3-3 5" },
+    Step { who: "ann", request: "NEXT 0" },
+  ]
+  lead_requests = [
+    "RACK r1",
+    "RECALL r1 a ann",
+    "RECALL r1 a bob",
+    "REMOVE r1 a",
+    "PLAN r1 heavy 1-1 9",
+    "CORRECT r1 a 4-4 6",
+    "CORRECT r1 a 3-4 6",
+    "PARK r1 a lost",
+    "PAUSE r1 lunch",
+  ]
+  with_server(() => {
+    expect_race_fits_model(opening, () => [
+      Step { who: "ann", request: "ACCEPT r1 a" },
+      time_passes,
+      Step { who: "bob", request: "NEXT 0" },
+      Step { who: "lee", request: sim.one_of(lead_requests) },
+    ])
   })
 }
 
 test "a pause that races a holder and a waiting handheld leaves no offer open" {
+  opening = [
+    Step { who: "lee", request: "PLAN r1 a 3-3 5" },
+    Step { who: "lee", request: "PLAN r1 b 4-4 5" },
+    Step { who: "ann", request: "NEXT 0" },
+  ]
   with_server(() => {
-    var first = Model {}
-    for (who, request) in [
-      ("lee", "PLAN r1 a 3-3 5"),
-      ("lee", "PLAN r1 b 4-4 5"),
-      ("ann", "NEXT 0"),
-    ] {
-      expect send(who, request) == first.answer(who, request)
-    }
-
-    simulate(only: [], () => {
-      maybe_slow_the_disk()
-      steps = [
-        Step { who: "bob", request: "NEXT 1" },
-        Step { who: "ann", request: sim.one_of(["ACCEPT r1 a", "PARK r1 a lost", "RETURN r1 a"]) },
-        Step { who: "lee", request: "PAUSE r1 lunch" },
-      ]
-      calls: List<List<Call<Step, Text>>> =
-        tasks.map(steps, step => [record(step, [0s, 0s, 1ms, 15ms])])
-      expect_some_order(first, calls, ["r1"])
-      expect not send("lee", "RACK r1").contains("offered")
-    })
+    expect_race_fits_model(opening, () => [
+      Step { who: "bob", request: "NEXT 1" },
+      Step { who: "ann", request: sim.one_of(["ACCEPT r1 a", "PARK r1 a lost", "RETURN r1 a"]) },
+      Step { who: "lee", request: "PAUSE r1 lunch" },
+    ])
+    expect not send("lee", "RACK r1").contains("offered")
   })
 }
 
 test "two leads who pause and resume at once match some sequential order" {
+  opening = [
+    Step { who: "lou", request: "PLAN r1 a 3-3 5" },
+    Step { who: "lou", request: "PAUSE r1 cabling" },
+  ]
   with_server(() => {
-    var first = Model {}
-    for request in ["PLAN r1 a 3-3 5", "PAUSE r1 cabling"] {
-      expect send("lou", request) == first.answer("lou", request)
-    }
-
-    simulate(only: [], () => {
-      maybe_slow_the_disk()
-      steps = [
-        Step { who: "lee", request: sim.one_of(["PAUSE r1 power", "RESUME r1", "RESUME r1 lou"]) },
-        Step { who: "lou", request: sim.one_of(["PAUSE r1 fibre", "RESUME r1", "RESUME r1 lee"]) },
-        Step { who: "ann", request: "NEXT 0" },
-      ]
-      calls: List<List<Call<Step, Text>>> =
-        tasks.map(steps, step => [record(step, [0s, 0s, 1ms, 15ms])])
-      expect_some_order(first, calls, ["r1"])
-    })
+    expect_race_fits_model(opening, () => [
+      Step { who: "lee", request: sim.one_of(["PAUSE r1 power", "RESUME r1", "RESUME r1 lou"]) },
+      Step { who: "lou", request: sim.one_of(["PAUSE r1 fibre", "RESUME r1", "RESUME r1 lee"]) },
+      Step { who: "ann", request: "NEXT 0" },
+    ])
   })
 }
 
@@ -391,13 +385,12 @@ test "a correction that races an offer either blocks it or is refused" {
     expect send("ann", "NEXT") == "OFFER r1 a 1-1 5"
 
     simulate(only: [], () => {
-      maybe_slow_the_disk()
       (figures, refusal) = sim.one_of([("1-1 6", "ERR too_late"), ("1-8 5", "ERR too_close")])
       steps = [
         Step { who: "lee", request: "CORRECT r1 a {figures}" },
         Step { who: "bob", request: "NEXT 0" },
       ]
-      replies = tasks.map(steps, step => record(step, [0s, 0s, 1ms, 15ms]).result else "")
+      replies = race(steps).map(call => call.result else "")
       listing = send("lee", "RACK r1")
       if replies[0] == "OK" {
         expect replies[1] == "NONE" and listing == "OK 2\na {figures} offered ann\nb 9-9 5 waiting"
