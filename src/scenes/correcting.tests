@@ -48,7 +48,7 @@ test "a correction can't leave a heavier item unmounted below a job in progress"
   })
 }
 
-test "nor can it move one there, even in a paused rack, until the job is recalled" {
+test "no correction puts a heavier item under an accepted job, paused or not, until it's recalled" {
   with_server(() => {
     expect send("lee", "PLAN r1 light 5-5 1 heavy 9-9 9") == "OK"
     expect send("ann", "NEXT\nACCEPT r1 light") == "OFFER r1 light 5-5 1\nOK"

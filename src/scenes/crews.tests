@@ -369,15 +369,17 @@ fn fill_racks_through(faults: [FaultKind]) {
 const crashes: List<FaultKind> = [:crash, :process_crash, :power_loss, :torn_power_loss]
 const disk_errors: List<FaultKind> = [:error, :disk_full, :cut_short]
 
-test "it still does through crashes and power failures" { fill_racks_through(crashes) }
+test "a crew works safely and finishes through crashes and power failures" {
+  fill_racks_through(crashes)
+}
 
-test "it still does through disk errors" { fill_racks_through(disk_errors) }
+test "a crew works safely and finishes through disk errors" { fill_racks_through(disk_errors) }
 
-test "it still does through delays, clock jumps and every other fault" {
+test "a crew works safely and finishes through delays, clock jumps and every other fault" {
   fill_racks_through(kinds_other_than(crashes + disk_errors))
 }
 
-test "it still does if any fault comes as the lead plans, removes and recalls" {
+test "a crew works safely and finishes through any fault as its lead plans, removes and recalls" {
   with_site(2, () => {
     plan_rack("r1", [(9, 9, 1), (1, 2, 2)])
 

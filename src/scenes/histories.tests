@@ -1,4 +1,4 @@
-// Compares the real server's replies with the model's.
+// Compares the real server's replies with the model's, over random requests, races and faults.
 import concurrency_check { Call, Timing }
 import sim
 import tasks
@@ -402,7 +402,7 @@ test "a correction that races an offer either blocks it or is refused" {
   })
 }
 
-test "as an offer runs out, either its holder accepts it or the next in line gets it" {
+test "as an offer runs out, either its holder accepts it or the next in the queue gets it" {
   with_server(accept_within: 1s, () => {
     expect send("lee", "PLAN r1 a 3-3 5") == "OK"
     simulate(only: [], () => {
@@ -478,8 +478,8 @@ test "while nothing can be saved, a request that only looks gets the model's rep
   })
 }
 
-// Every kind of change, once.
-const shift: List<Step> = [
+// A job is planned, given back, recalled, mounted and removed.
+const plain_shift: List<Step> = [
   Step { who: "lee", request: "PLAN r1 a 1-1 5" },
   Step { who: "ann", request: "NEXT 0" },
   Step { who: "ann", request: "RETURN r1 a" },
@@ -491,7 +491,7 @@ const shift: List<Step> = [
   Step { who: "lee", request: "REMOVE r1 a" },
 ]
 
-// Every kind of park and pause, once.
+// A job is parked and unparked, and is then removed while its rack is paused.
 const stopped_shift: List<Step> = [
   Step { who: "lee", request: "PLAN r1 a 1-1 5" },
   Step { who: "ann", request: "NEXT 0" },
@@ -536,7 +536,8 @@ fn take_steps(steps: [Step]) -> List<Text> {
   [model.listing()]
 }
 
-// Offers last a day here and the clock doesn't jump, so none lapses and the answer is exact.
+// A change that's confirmed has to be kept, and one that gets not_saved mustn't be made. Offers
+// last a day here and the clock doesn't jump, so none lapses and the answer is exact.
 fn expect_changes_kept(steps: [Step]) {
   with_server(leads: ["lee"], technicians: ["ann"], accept_within: 24h, () => {
     listings = simulate(except: [:clock_jump], () => take_steps(steps))
@@ -551,10 +552,12 @@ fn expect_changes_kept(steps: [Step]) {
   })
 }
 
-test "whatever fails, a confirmed change is kept, and one that's not_saved isn't made" {
-  expect_changes_kept(shift)
+test "whatever fails, a confirmed plan, offer, report, recall or removal is kept" {
+  expect_changes_kept(plain_shift)
 }
 
-test "so it is for parks and pauses" { expect_changes_kept(stopped_shift) }
+test "whatever fails, a confirmed park, unpark, pause or resume is kept" {
+  expect_changes_kept(stopped_shift)
+}
 
-test "so it is for corrections" { expect_changes_kept(corrected_shift) }
+test "whatever fails, a confirmed correction is kept" { expect_changes_kept(corrected_shift) }

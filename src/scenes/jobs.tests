@@ -128,7 +128,7 @@ test "an accepted job is still held after a power failure" {
 
 // ## Recalling
 
-test "a lead can recall an abandoned job, which goes to the next handheld in line" {
+test "a lead can recall an abandoned job, which goes to the next handheld in the queue" {
   with_server(() => {
     expect send("lee", "PLAN r1 a 1-1 5") == "OK"
     expect send("lee", "RECALL r1 a ann") == "ERR not_in_progress"

@@ -4,7 +4,7 @@ import ./helpers { receive, restart_after_power_loss, send, with_large_crew, wit
 
 with scenarios
 
-test "a lapsed offer goes to the next handheld in line, and can no longer be accepted" {
+test "a lapsed offer goes to the next handheld in the queue, and can no longer be accepted" {
   with_server(() => {
     expect send("lee", "PLAN r1 a 1-1 5") == "OK"
     expect send("ann", "NEXT") == "OFFER r1 a 1-1 5"

@@ -14,7 +14,7 @@ test "waiting handhelds are served in the order that they asked, as jobs become 
     expect send("cy", "ACCEPT r1 ups") == "OK"
     expect receive("ann") == ""
 
-    // The technician who frees the jobs asks again at once, and still doesn't jump the line.
+    // The technician who frees the jobs asks again at once, and still doesn't jump the queue.
     expect send("cy", "MOUNTED r1 ups\nNEXT") == "OK"
     expect receive("ann") == "OFFER r1 a 5-5 4000"
     expect receive("bob") == "OFFER r1 b 9-9 4000"
@@ -46,7 +46,7 @@ test "a newcomer who asks just as jobs are freed doesn't pass those who are wait
   })
 }
 
-test "a handheld keeps its place in line while the disk is busy with other people's changes" {
+test "a handheld keeps its place in the queue while the disk is busy with other people's changes" {
   with_server(() => {
     expect send("lou", "PLAN q x 1-1 5\nPAUSE q cabling") == "OK\nOK"
     set_disk_fault(:slow(100ms))
@@ -68,7 +68,7 @@ test "a handheld keeps its place in line while the disk is busy with other peopl
 }
 
 // Only the first 32 try for a job at once.
-test "a long line is served in order, and without delay" {
+test "a long queue is served in order, and without delay" {
   with_large_crew(70, names => {
     for name in names { expect send(name, "NEXT", 10ms) == "" }
     items = List.filled_by(names.size - 1, i => "i{i} {2 * i + 1}-{2 * i + 1} 5")
@@ -102,7 +102,7 @@ test "a newcomer who won't wait still gets a job that those ahead leave over" {
   })
 }
 
-test "a handheld that has stopped reading its replies doesn't hold up the line" {
+test "a handheld that has stopped reading its replies doesn't hold up the queue" {
   with_server(() => {
     items = List.filled_by(200, i => "{i.zero_pad(64)} 1-1 5").join(" ")
     expect send("lee", "PLAN q {items}\nPAUSE q lunch") == "OK\nOK"
@@ -135,7 +135,7 @@ test "a wait ends when its time is up, and otherwise outlasts the idle timeout" 
   })
 }
 
-test "a handheld that disconnects leaves the line" {
+test "a handheld that disconnects leaves the queue" {
   with_server(() => {
     for name in ["ann", "bob"] { expect send(name, "NEXT") == "" }
     close("ann")
@@ -154,7 +154,7 @@ test "a technician who waits on two connections gets one job" {
   })
 }
 
-// A handheld that has lost its signal sends nothing, so its old connection is still in line.
+// A handheld that has lost its signal sends nothing, so its old connection is still in the queue.
 test "a handheld that has connected again hears of its offer, and holds nobody up twice" {
   with_server(() => {
     expect send("ann", "NEXT") == ""
@@ -167,7 +167,7 @@ test "a handheld that has connected again hears of its offer, and holds nobody u
   })
 }
 
-test "a job that's given straight back doesn't let a second connection pass the line" {
+test "a job that's given straight back doesn't let a second connection pass the queue" {
   with_server(() => {
     expect send("ann", "NEXT\nRETURN r1 a") == ""
     expect send("bob", "NEXT") == ""
@@ -181,7 +181,7 @@ test "a job that's given straight back doesn't let a second connection pass the 
   })
 }
 
-test "a second connection doesn't take the place of a first that leaves the line" {
+test "a second connection doesn't take the place of a first that leaves the queue" {
   with_server(() => {
     expect send("again", "HELLO {token_of("ann")}") == "OK ann"
     for name in ["ann", "bob"] { expect send(name, "NEXT", 100ms) == "" }
